@@ -1,0 +1,67 @@
+// The map's squares, and which of them touch. Row 0 is the top of the slope.
+
+pub const columns = 28
+pub const rows = 20
+pub const spot_count = columns * rows
+
+// The distances between the middles of squares that touch, in centimeters.
+const straight_length = 300
+const diagonal_length = 424
+
+// A square of the map, numbered in reading order.
+pub type Spot = Int where 0 <= it < spot_count
+
+pub fn column(spot: Spot) -> Int { spot % columns }
+
+pub fn row(spot: Spot) -> Int { spot / columns }
+
+pub fn at(x: Int, y: Int) -> Spot {
+  require 0 <= x < columns, 0 <= y < rows
+
+  y * columns + x
+}
+
+// Returns the spot that's this far to the right and down, or none if that's off the map.
+pub fn offset(spot: Spot, right: Int, down: Int) -> Spot? {
+  x = column(spot) + right
+  y = row(spot) + down
+  if 0 <= x < columns and 0 <= y < rows { at(x, y) } else { none }
+}
+
+// The foot of the slope is the only edge that water and soil can leave by.
+pub fn is_at_foot(spot: Spot) -> Bool { row(spot) == rows - 1 }
+
+pub fn are_neighbors(a: Spot, b: Spot) -> Bool {
+  a != b and (column(a) - column(b)).abs() <= 1 and (row(a) - row(b)).abs() <= 1
+}
+
+const directions = [(0, 1), (-1, 1), (1, 1), (-1, 0), (1, 0), (0, -1), (-1, -1), (1, -1)]
+
+const neighbor_lists: List<List<Spot>> = List.filled_by(spot_count, spot => {
+  directions.filter_map(((right, down)) => offset(spot, right, down))
+})
+
+pub fn neighbors(spot: Spot) -> [Spot] { neighbor_lists[spot] }
+
+pub fn is_diagonal(from: Spot, to: Spot) -> Bool {
+  column(from) != column(to) and row(from) != row(to)
+}
+
+// The distance between two neighbors on the level, in centimeters.
+pub fn length(from: Spot, to: Spot) -> Int {
+  if is_diagonal(from, to) { diagonal_length } else { straight_length }
+}
+
+test "the map doesn't wrap around at its edges" {
+  expect offset(at(0, 5), -1, 0) is none and offset(at(columns - 1, 5), 1, 0) is none
+  expect offset(at(5, 0), 0, -1) is none and offset(at(5, rows - 1), 0, 1) is none
+  expect offset(at(5, 5), 1, -1) == at(6, 4)
+}
+
+test "a spot's neighbors are just the squares that touch it" {
+  for spot in 0..spot_count {
+    for other in 0..spot_count {
+      expect neighbors(spot).has(other) == are_neighbors(spot, other)
+    }
+  }
+}
