@@ -1,0 +1,17 @@
+import ./helpers { meadow, place }
+
+test "a trail that crosses the slope climbs evenly" {
+  var slope = meadow()
+  leg = List.filled_by(10, i => grid.at(5 + i, 10 - i / 2))
+  for spot in leg { place(edit slope, spot, :trail) }
+  for i in 1..8 {
+    expect slope.walking_height(leg[i + 1]) - slope.walking_height(leg[i]) == 50
+  }
+}
+
+test "open ground and a lone piece of trail are walked at the height of the ground" {
+  var slope = meadow()
+  place(edit slope, grid.at(5, 5), :trail)
+  spot = each(grid.at(5, 5), grid.at(5, 6))
+  expect slope.walking_height(spot) == slope.ground.height(spot)
+}
