@@ -32,3 +32,17 @@ pub fn Slope.walking_height(self, spot: Spot) -> Int {
   if joined.is_empty() { return height }
   (height + joined.sum(next => @ground.height(next)) / joined.size) / 2
 }
+
+pub type Wear = meadow | trampled | bare | gully
+
+// The depth, in centimeters, at which scoured ground is called a gully.
+const gully_threshold = 8
+
+pub fn Slope.wear(self, spot: Spot) -> Wear {
+  if @ground.gully_depth(spot) >= gully_threshold { return :gully }
+  match @plots[spot].plants {
+    0..=29 => :bare
+    30..=74 => :trampled
+    else => :meadow
+  }
+}

@@ -36,22 +36,20 @@ fn make_ground(edit rng: Rng) -> Ground {
 // Returns a line from the bottom row to the top one, which crosses the slope and doubles back.
 fn zigzag(edit rng: Rng) -> List<Spot> {
   var x = rng.between(10, 17), heading = if rng.chance(0.5) { 1 } else { -1 }
-  var margin = rng.between(4, 8)
   var line = List<Spot>()
   for y in reverse 0..grid.rows {
     line.push(grid.at(x, y))
-    for _ in 0..rng.between(1, 3) {
-      x += heading
-      line.push(grid.at(x, y))
+    room = if heading > 0 { grid.columns - 1 - x } else { x }
+    if room <= rng.between(4, 9) {
+      heading = -heading
+    } else {
+      for _ in 0..rng.between(1, 3) {
+        x += heading
+        line.push(grid.at(x, y))
+      }
     }
 
-    room = if heading > 0 { grid.columns - 1 - x } else { x }
-    if room <= margin {
-      heading = -heading
-      margin = rng.between(4, 8)
-    } else {
-      x += heading
-    }
+    x += heading
   }
 
   line

@@ -1,0 +1,104 @@
+// How each square of the map looks. Each state has its own mark, so the map reads without color.
+import splitmix
+import extra/tui { Color, Run, Style }
+import ./grid { Spot }
+import ./slope { Slope, Structure, Wear }
+
+// Red, green and blue, as in 0xff8000.
+pub type Rgb = Int where 0 <= it <= 0xffffff
+
+// A square is two columns of the terminal wide, and so is a `mark`.
+pub data Tile { mark: Text, ink: Rgb, paper: Rgb }
+
+pub fn color(rgb: Rgb) -> Color { :rgb(u8(rgb >> 16), u8((rgb >> 8) & 255), u8(rgb & 255)) }
+
+pub fn Tile.style(self) -> Style { Style { color: color(@ink), background: color(@paper) } }
+
+// Returns the color that's `percent` of the way to `to`, stopping at either end.
+pub fn blend(from: Rgb, to: Rgb, percent: Int) -> Rgb {
+  share = percent.clamp(0, 100)
+  [0, 8, 16].sum(shift => {
+    ((((from >> shift) & 255) * (100 - share) + ((to >> shift) & 255) * share) / 100) << shift
+  })
+}
+
+const grass = 0x3f7a3a
+const high_grass = 0x6f9350
+const earth = 0x8a6238
+const scar = 0x3c150d
+
+pub const trailhead = Tile { mark: "P ", ink: 0xffffff, paper: 0x2456b0 }
+pub const viewpoint = Tile { mark: "★ ", ink: 0x402800, paper: 0xffd23e }
+pub const pine = Tile { mark: "◢◣", ink: 0x123d24, paper: grass }
+pub const boulder = Tile { mark: "▟▙", ink: 0xa4a8a6, paper: grass }
+
+pub table of_structure(structure: Structure) -> Tile {
+  :trail => Tile { mark: "░░", ink: 0xb89f6c, paper: 0xdcc796 }
+  :steps => Tile { mark: "≡≡", ink: 0x33363b, paper: 0xc4c7cc }
+  :drain => Tile { mark: "//", ink: 0x0b4f9c, paper: 0xb5d3dc }
+  :brush => Tile { mark: "##", ink: 0xe0b56a, paper: 0x45391c }
+}
+
+pub table of_wear(wear: Wear) -> Tile {
+  :meadow   => Tile { mark: "\" ", ink: 0x8cbf6a, paper: grass }
+  :trampled => Tile { mark: "..", ink: 0xb9b070, paper: blend(earth, grass, 50) }
+  :bare     => Tile { mark: "::", ink: 0x5f4020, paper: earth }
+  :gully    => Tile { mark: `\/`, ink: 0xff9560, paper: blend(earth, scar, 60) }
+}
+
+// Returns the mark of unworn ground, which has a tuft of grass here and there.
+fn tuft(spot: Spot) -> Str {
+  match splitmix.mix(u64(spot)) % 9 {
+    0 => "\" "
+    1 => " ,"
+    2 => " '"
+    else => "  "
+  }
+}
+
+// Lights the ground from the left, so that its ridges and hollows show.
+fn lit(slope: Slope, spot: Spot, paper: Rgb) -> Rgb {
+  left = grid.offset(spot, -1, 0) else spot
+  right = grid.offset(spot, 1, 0) else spot
+  tilt = slope.ground.height(right) - slope.ground.height(left)
+  if tilt > 0 { blend(paper, 0xf4f0b0, tilt / 6) } else { blend(paper, 0x08141c, -tilt / 3) }
+}
+
+fn ground_color(slope: Slope, spot: Spot) -> Rgb {
+  green = blend(high_grass, grass, grid.row(spot) * 100 / grid.rows)
+  surface = blend(earth, green, slope.plots[spot].plants)
+  lit(slope, spot, blend(surface, scar, min(slope.ground.gully_depth(spot) * 3, 90)))
+}
+
+pub fn landmark(slope: Slope, spot: Spot) -> Tile? {
+  if spot == slope.trailhead {
+    trailhead
+  } else if spot == slope.viewpoint {
+    viewpoint
+  } else {
+    none
+  }
+}
+
+// The square as someone on the slope would see it. A structure fades into the ground as it decays.
+pub fn land(slope: Slope, spot: Spot) -> Tile {
+  plot = slope.plots[spot]
+  paper = ground_color(slope, spot)
+  if plot.work is some(work) {
+    tile = of_structure(work.structure)
+    return Tile { ..tile, paper: blend(paper, tile.paper, 30 + work.condition * 7 / 10) }
+  }
+
+  match (plot.obstacle, slope.wear(spot)) {
+    (some(:pine), _) => Tile { ..pine, paper }
+    (some(:boulder), _) => Tile { ..boulder, paper }
+    (none, :meadow) => Tile { ..of_wear(:meadow), mark: tuft(spot), paper }
+    (none, wear) => Tile { ..of_wear(wear), paper }
+  }
+}
+
+test blend {
+  0x000000, 0xff8040, 50  => 0x7f4020
+  0x102030, 0xffffff, -5  => 0x102030
+  0x102030, 0xffffff, 140 => 0xffffff
+}
