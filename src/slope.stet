@@ -18,6 +18,8 @@ pub data Work { structure: Structure, condition: Percent = 100 }
 
 pub data Plot { plants: Percent, obstacle: Obstacle? = none, work: Work? = none }
 
+pub fn Plot.has(self, structure: Structure) -> Bool { @work?.structure == structure }
+
 pub fn Plot.is_tread(self) -> Bool { @work is some(work) and work.structure.is_tread }
 
 pub data Slope { ground: Ground, plots: [Plot; spot_count], trailhead: Spot, viewpoint: Spot }
