@@ -16,11 +16,42 @@ pub table Structure | is_tread: Bool {
 
 pub data Work { structure: Structure, condition: Percent = 100 }
 
-pub data Plot { plants: Percent, obstacle: Obstacle? = none, work: Work? = none }
+pub data Plot {
+  plants: Percent,
+  obstacle: Obstacle? = none,
+  work: Work? = none,
+  footfalls: Size = 0,
+}
 
 pub fn Plot.has(self, structure: Structure) -> Bool { @work?.structure == structure }
 
 pub fn Plot.is_tread(self) -> Bool { @work is some(work) and work.structure.is_tread }
+
+// Takes points off the condition of what's built here. When none are left, it's gone.
+pub fn Plot.damage_work(edit self, points: Size) {
+  work = @work else return
+  left = work.condition - points
+  @work = if left > 0 { Work { ..work, condition: left } } else { none }
+}
+
+pub fn Plot.kill_plants(edit self, points: Size) { @plants = max(@plants - points, 0) }
+
+const plants_killed_per_footfall = 4
+const brush_damage_per_footfall = 8
+const footfalls_per_tread_damage = 60
+
+pub fn Plot.trample(edit self) {
+  // Boots kill plants.
+  claim @plants < old @plants or @plants == 0
+
+  @footfalls += 1
+  @kill_plants(plants_killed_per_footfall)
+  if @has(:brush) {
+    @damage_work(brush_damage_per_footfall)
+  } else if @footfalls % footfalls_per_tread_damage == 0 {
+    @damage_work(1)
+  }
+}
 
 pub data Slope { ground: Ground, plots: [Plot; spot_count], trailhead: Spot, viewpoint: Spot }
 

@@ -15,3 +15,12 @@ test "open ground and a lone piece of trail are walked at the height of the grou
   spot = each(grid.at(5, 5), grid.at(5, 6))
   expect slope.walking_height(spot) == slope.ground.height(spot)
 }
+
+test "boots soon flatten brush, and only slowly wear a trail" {
+  var brush = Plot { plants: 100, work: Work { structure: :brush } }
+  var trail = Plot { plants: 0, work: Work { structure: :trail } }
+  for _ in 0..13 { brush.trample() }
+  for _ in 0..120 { trail.trample() }
+  expect brush == Plot { plants: 48, footfalls: 13 }
+  expect trail.work == Work { structure: :trail, condition: 98 }
+}
