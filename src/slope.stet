@@ -6,12 +6,13 @@ pub type Percent = Int where 0 <= it <= 100
 
 pub type Obstacle = pine | boulder
 
-// What the crew can build. A tread is a surface that's made to be walked on.
-pub table Structure | is_tread: Bool {
-  trail             | true
-  steps             | true
-  drain             | true
-  brush             | false
+// What the crew can build. A tread is a surface that's made to be walked on, and armor is how much
+// scouring a structure prevents while it's sound.
+pub table Structure | is_tread: Bool | armor: Percent {
+  trail             | true           | 55
+  steps             | true           | 95
+  drain             | true           | 90
+  brush             | false          | 80
 }
 
 pub data Work { structure: Structure, condition: Percent = 100 }

@@ -1,0 +1,88 @@
+import ./helpers { meadow, middle, place }
+import ./slope { Structure }
+import ./terrain
+
+// A meadow with a bare line straight down it.
+fn shortcut() -> Slope {
+  var slope = meadow()
+  for y in 0..grid.rows { slope.plots[grid.at(middle, y)].plants = 0 }
+  slope
+}
+
+fn after_rain(take slope: Slope) -> Slope {
+  for _ in 0..12 { downpour(edit slope) }
+  slope
+}
+
+test "rain takes nothing from an unbroken meadow" { expect after_rain(meadow()) == meadow() }
+
+test "a shortcut gathers water, becomes a gully and sends its soil off the map" {
+  flow = streams(shortcut())
+  expect flow[grid.at(middle, 15)].water > 20 * flow[grid.at(3, 15)].water
+
+  slope = after_rain(shortcut())
+  gullies =
+    List<Spot>.filled_by(spot_count, spot => spot).filter(spot => slope.wear(spot) is :gully)
+  expect gullies.size >= 10 and gullies.all(spot => grid.column(spot) == middle)
+  expect slope.ground.lost > 100
+}
+
+test "a drain turns water off a trail, and saves soil" {
+  var slope = meadow()
+  for y in 0..grid.rows { place(edit slope, grid.at(middle, y), :trail) }
+  undrained = slope
+  for y in [4, 9, 14] { place(edit slope, grid.at(middle, y), :drain) }
+
+  expect streams(undrained)[grid.at(middle, 9)].outlet == :neighbor(grid.at(middle, 10))
+  expect streams(slope)[grid.at(middle, 9)].outlet is :neighbor(next)
+    and grid.column(next) != middle
+  expect after_rain(slope).ground.lost * 2 < after_rain(undrained).ground.lost
+}
+
+test "steps hold their soil" {
+  var slope = meadow()
+  for y in 0..grid.rows { place(edit slope, grid.at(middle, y), :steps) }
+  expect after_rain(slope).ground.lost * 2 < after_rain(shortcut()).ground.lost
+}
+
+test "brush in a channel catches the soil from above" {
+  var slope = shortcut()
+  dam = grid.at(middle, 12)
+  place(edit slope, dam, :brush)
+  expect after_rain(slope).ground.gain(dam) > 0 and after_rain(shortcut()).ground.gain(dam) < 0
+}
+
+test "soil only ends up downstream of where it was, and all of it is accounted for" (
+  seed: Int,
+  stripped_columns: List<u8>,
+  built: List<(Spot, Structure)>,
+) {
+  var slope = terrain.generate(seed)
+  for x in stripped_columns {
+    for y in 0..grid.rows { slope.plots[grid.at(x % grid.columns, y)].plants = 0 }
+  }
+
+  for (spot, structure) in built { place(edit slope, spot, structure) }
+
+  for _ in 0..6 {
+    before = slope.ground
+    flow = downpour(edit slope)
+
+    // What left a spot is what came from upstream, less what it gained.
+    var received = [0; spot_count], gone = 0
+    for spot in highest_first(before) {
+      left = received[spot] - (slope.ground.soil(spot) - before.soil(spot))
+      expect left >= 0
+      match flow[spot].outlet {
+        :neighbor(next) => {
+          expect before.height(next) < before.height(spot)
+          received[next] += left
+        }
+        :off_map => gone += left
+        :puddle => expect left == 0
+      }
+    }
+
+    expect gone == slope.ground.lost - before.lost
+  }
+}
