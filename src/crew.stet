@@ -1,0 +1,91 @@
+// The volunteers: what they can do in a month, and how long each job takes.
+import ./grid { Spot, spot_count }
+import ./slope { Plot, Slope, Structure, Work }
+
+pub const hours_per_workday = 8
+
+pub type Job = build(Structure) | clear
+
+pub type Refusal =
+  | obstructed
+  | landmark
+  | already_sound
+  | nothing_to_clear
+  | out_of_time(needed: Size)
+
+pub table hours_to_build(structure: Structure) -> Size {
+  :trail => 1
+  :steps => 6
+  :drain => 3
+  :brush => 2
+}
+
+pub const hours_to_clear = 1
+
+// A tread takes an hour longer for each this many centimeters that its spot is gullied.
+const gully_cm_per_hour = 15
+
+// Returns how long a job would take, or fails if it can't be done at that spot. Mending a structure
+// takes half as long as building it.
+pub fn hours_for(slope: Slope, spot: Spot, job: Job) -> Size {
+  claim if succeeds { result >= 1 }
+
+  plot = slope.plots[spot]
+  if plot.obstacle is not none { fail Refusal.obstructed }
+  :build(structure) = job else {
+    if plot.work is none { fail Refusal.nothing_to_clear }
+    return hours_to_clear
+  }
+
+  if structure is :brush and (spot == slope.trailhead or spot == slope.viewpoint) {
+    fail Refusal.landmark
+  }
+
+  if plot.work == (Work { structure }) { fail Refusal.already_sound }
+
+  hours = hours_to_build(structure)
+  digging = if structure.is_tread { slope.ground.gully_depth(spot) / gully_cm_per_hour } else { 0 }
+  digging + if plot.has(structure) { hours.ceil_div(2) } else { hours }
+}
+
+// One month's time.
+pub type Crew { pub readonly workdays: Size, pub readonly hours_worked: Size = 0 }
+  // The crew can't work more hours than the month has.
+  claim @hours_worked <= @workdays * hours_per_workday
+
+pub fn Crew.new(workdays: Size) -> Crew { Crew { workdays } }
+
+pub fn Crew.hours_left(self) -> Size { @workdays * hours_per_workday - @hours_worked }
+
+pub fn Crew.work(edit self, edit slope: Slope, spot: Spot, job: Job) {
+  // A job that's refused costs nothing and changes nothing.
+  claim if fails { self == old self and slope == old slope }
+
+  // A job that's done takes time, and leaves what was asked for.
+  claim if succeeds { @hours_worked > old @hours_worked }
+  claim if succeeds {
+    match job {
+      :build(structure) => slope.plots[spot].work == Work { structure, condition: 100 }
+      :clear => slope.plots[spot].work is none
+    }
+  }
+
+  // No job moves soil, touches another spot or lengthens the month.
+  claim slope.ground == (old slope).ground, @workdays == old @workdays
+  claim every other in 0..spot_count {
+    other == spot or slope.plots[other] == (old slope).plots[other]
+  }
+
+  needed = hours_for(slope, spot, job)
+  if needed > @hours_left() { fail Refusal.out_of_time(needed) }
+
+  @hours_worked += needed
+  edit plot = slope.plots[spot]
+  match job {
+    :build(structure) => {
+      plot.work = Work { structure }
+      if structure.is_tread { plot.plants = 0 }
+    }
+    :clear => plot.work = none
+  }
+}

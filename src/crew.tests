@@ -1,0 +1,42 @@
+import ./helpers { meadow }
+
+const spot = grid.at(5, 5)
+
+test "the crew can use its last hour, and no more" {
+  var slope = meadow(), crew = Crew(1)
+  crew.work(edit slope, spot, :build(:steps))
+  expect crew.work(edit slope, spot + 1, :build(:drain)) fails :out_of_time(3)
+  crew.work(edit slope, spot + 1, :build(:brush))
+  expect crew.hours_left() == 0
+  expect crew.work(edit slope, spot, :clear) fails :out_of_time(1)
+}
+
+test "a tread strips the plants, and brush leaves them" {
+  var slope = meadow(), crew = Crew(1)
+  structure = each(Structure.all)
+  crew.work(edit slope, spot, :build(structure))
+  crew.work(edit slope, spot, :clear)
+  expect slope.plots[spot] == Plot { plants: if structure is :brush { 100 } else { 0 } }
+}
+
+test "mending is quicker than building, and slower in a gully" {
+  var slope = meadow()
+  slope.plots[spot].work = Work { structure: :steps, condition: 10 }
+  expect hours_for(slope, spot, :build(:steps)) == 3
+
+  _ = slope.ground.slide(spot, grid.at(5, 6), 30)
+  expect hours_for(slope, spot, :build(:steps)) == 5
+  expect hours_for(slope, spot, :build(:brush)) == 2
+}
+
+test "a job that makes no sense is refused" {
+  var slope = meadow()
+  expect hours_for(slope, spot, :clear) fails :nothing_to_clear
+  expect hours_for(slope, each(slope.trailhead, slope.viewpoint), :build(:brush)) fails :landmark
+
+  slope.plots[spot].work = Work { structure: :drain }
+  expect hours_for(slope, spot, :build(:drain)) fails :already_sound
+
+  slope.plots[spot] = Plot { plants: 100, obstacle: :pine }
+  expect hours_for(slope, spot, :build(:trail)) fails :obstructed
+}
