@@ -2,7 +2,7 @@
 // it's marked, but only because it's smoother or gentler than the ground beside it.
 import graph
 import ./grid { Spot, spot_count }
-import ./slope { Plot, Slope }
+import ./slope { Plot, Slope, gully_threshold }
 
 pub type Weight = Int where 1 <= it <= 1000
 
@@ -11,7 +11,8 @@ pub data Costs { distance: Weight, steepness: Weight, roughness: Weight }
 
 // A trail in perfect condition has no roughness.
 const earth_roughness = 12
-const plant_roughness = 14
+const turf_roughness = 10
+const heather_roughness = 45
 const roughness_per_gully_cm = 3
 const brush_roughness = 400
 const obstacle_roughness = 2000
@@ -28,9 +29,11 @@ fn obstruction(plot: Plot) -> Int {
 
 fn roughness(slope: Slope, spot: Spot) -> Int {
   plot = slope.plots[spot]
-  natural = earth_roughness
-    + plant_roughness * plot.plants / 100
-    + roughness_per_gully_cm * slope.ground.gully_depth(spot)
+  growth = turf_roughness + (heather_roughness - turf_roughness) * plot.scrub / 100
+
+  // A shallow rut is no trouble, so a shortcut stays in use until it's a real gully.
+  depth = max(slope.ground.gully_depth(spot) - gully_threshold, 0)
+  natural = earth_roughness + growth * plot.plants / 100 + roughness_per_gully_cm * depth
 
   if plot.work is some(work) and work.structure.is_tread {
     return natural * (100 - work.condition) / 100

@@ -66,7 +66,7 @@ test "a bare strip draws walkers, until it becomes a gully" {
   expect climb(slope, hasty).has(strip[10])
 
   for y in 0..grid.rows - 1 {
-    _ = slope.ground.slide(strip[y], grid.at(middle + 2, y + 1), 10)
+    _ = slope.ground.slide(strip[y], grid.at(middle + 2, y + 1), 20)
   }
 
   expect climb(slope, hasty).all(spot => slope.wear(spot) is :meadow)

@@ -8,17 +8,19 @@ pub type Obstacle = pine | boulder
 
 // What the crew can build. A tread is a surface that's made to be walked on, and armor is how much
 // scouring a structure prevents while it's sound.
-pub table Structure | is_tread: Bool | armor: Percent {
-  trail             | true           | 55
-  steps             | true           | 95
-  drain             | true           | 90
-  brush             | false          | 80
+pub table Structure | is_tread: Bool | armor: Percent | monthly_decay: Size {
+  trail             | true           | 70             | 1
+  steps             | true           | 95             | 1
+  drain             | true           | 90             | 3
+  brush             | false          | 80             | 5
 }
 
 pub data Work { structure: Structure, condition: Percent = 100 }
 
 pub data Plot {
   plants: Percent,
+  // How coarse the plants are, from short turf to thick heather.
+  scrub: Percent = 0,
   obstacle: Obstacle? = none,
   work: Work? = none,
   footfalls: Size = 0,
@@ -70,7 +72,7 @@ pub fn Slope.walking_height(self, spot: Spot) -> Int {
 pub type Wear = meadow | trampled | bare | gully
 
 // The depth, in centimeters, at which scoured ground is called a gully.
-const gully_threshold = 8
+pub const gully_threshold = 8
 
 pub fn Slope.wear(self, spot: Spot) -> Wear {
   if @ground.gully_depth(spot) >= gully_threshold { return :gully }
@@ -78,5 +80,20 @@ pub fn Slope.wear(self, spot: Spot) -> Wear {
     0..=29 => :bare
     30..=74 => :trampled
     else => :meadow
+  }
+}
+
+// A month passes. Structures decay, and plants come back wherever there's soil and no tread: twice
+// as fast in the shelter of brush, and half as fast in an open gully.
+pub fn Slope.age(edit self, growth: Size) {
+  for spot in 0..spot_count {
+    is_gully = @wear(spot) is :gully
+    edit plot = @plots[spot]
+    if not plot.is_tread() and @ground.soil(spot) > 0 {
+      grown = if plot.has(:brush) { growth * 2 } else if is_gully { growth / 2 } else { growth }
+      plot.plants = min(plot.plants + grown, 100)
+    }
+
+    if plot.work is some(work) { plot.damage_work(work.structure.monthly_decay) }
   }
 }

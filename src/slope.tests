@@ -24,3 +24,25 @@ test "boots soon flatten brush, and only slowly wear a trail" {
   expect brush == Plot { plants: 48, footfalls: 13 }
   expect trail.work == Work { structure: :trail, condition: 98 }
 }
+
+test "plants come back fastest under brush, and not at all on a tread or on bedrock" {
+  var slope = meadow()
+  spots = List.filled_by(5, x => grid.at(x, 5))
+  for spot in spots { slope.plots[spot].plants = 0 }
+  place(edit slope, spots[0], :brush)
+  _ = slope.ground.slide(spots[2], grid.at(2, 6), 20)
+  _ = slope.ground.slide(spots[3], grid.at(3, 6), 50)
+  place(edit slope, spots[4], :trail)
+
+  slope.age(10)
+  expect spots.map(spot => slope.plots[spot].plants) == [20, 10, 5, 0, 0]
+}
+
+test "brush that nobody mends rots away" {
+  var slope = meadow()
+  place(edit slope, 0, :brush)
+  for _ in 0..19 { slope.age(10) }
+  expect slope.plots[0].has(:brush)
+  slope.age(10)
+  expect slope == meadow()
+}

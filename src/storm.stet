@@ -65,7 +65,7 @@ pub fn streams(slope: Slope) -> [Stream; spot_count] {
 const grade_off_map = 25
 
 // It takes this much water, times the grade in percent, to carry one unit of soil.
-const force_per_unit = 3500
+const force_per_unit = 3200
 
 // The units of soil that a stream can carry out of its spot. Plants and brush strain some out.
 fn capacity(slope: Slope, spot: Spot, stream: Stream) -> Size {
@@ -88,7 +88,7 @@ fn looseness(plot: Plot) -> Int {
   (100 - plot.plants) * (100 - armor) / 200
 }
 
-const damage_per_unit_scoured = 3
+const damage_per_unit_scoured = 2
 const plants_killed_per_unit_scoured = 6
 const drain_damage_per_unit_of_silt = 2
 

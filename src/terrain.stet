@@ -64,8 +64,10 @@ pub fn generate(seed: Int) -> Slope {
   var rng = random.new(seed)
   ground = make_ground(edit rng)
   woods = Pattern(edit rng, 4.0)
+  heather = Pattern(edit rng, 1.7)
   var plots = [Plot { plants: 100 }; spot_count]
   for spot in 0..spot_count {
+    plots[spot].scrub = heather.at(spot, 100)
     plots[spot].obstacle = pick_obstacle(edit rng, woods.at(spot, 100) > 66)
   }
 

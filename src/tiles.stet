@@ -1,8 +1,7 @@
 // How each square of the map looks. Each state has its own mark, so the map reads without color.
-import splitmix
 import extra/tui { Color, Run, Style }
 import ./grid { Spot }
-import ./slope { Slope, Structure, Wear }
+import ./slope { Percent, Slope, Structure, Wear }
 
 // Red, green and blue, as in 0xff8000.
 pub type Rgb = Int where 0 <= it <= 0xffffff
@@ -46,14 +45,12 @@ pub table of_wear(wear: Wear) -> Tile {
   :gully    => Tile { mark: `\/`, ink: 0xff9560, paper: blend(earth, scar, 60) }
 }
 
-// Returns the mark of unworn ground, which has a tuft of grass here and there.
-fn tuft(spot: Spot) -> Str {
-  match splitmix.mix(u64(spot)) % 9 {
-    0 => "\" "
-    1 => " ,"
-    2 => " '"
-    else => "  "
-  }
+// The mark of unworn ground, which is busier where the plants are coarser.
+table tufts(scrub: Percent) -> Str {
+  0..=44  => "  "
+  45..=57 => " ,"
+  58..=72 => "\" "
+  else    => "\","
 }
 
 // Lights the ground from the left, so that its ridges and hollows show.
@@ -66,8 +63,9 @@ fn lit(slope: Slope, spot: Spot, paper: Rgb) -> Rgb {
 
 fn ground_color(slope: Slope, spot: Spot) -> Rgb {
   green = blend(high_grass, grass, grid.row(spot) * 100 / grid.rows)
-  surface = blend(earth, green, slope.plots[spot].plants)
-  lit(slope, spot, blend(surface, scar, min(slope.ground.gully_depth(spot) * 3, 90)))
+  depth = slope.ground.gully_depth(spot)
+  exposed = blend(earth, scar, depth * 2)
+  lit(slope, spot, blend(exposed, blend(green, scar, depth), slope.plots[spot].plants))
 }
 
 pub fn landmark(slope: Slope, spot: Spot) -> Tile? {
@@ -92,7 +90,12 @@ pub fn land(slope: Slope, spot: Spot) -> Tile {
   match (plot.obstacle, slope.wear(spot)) {
     (some(:pine), _) => Tile { ..pine, paper }
     (some(:boulder), _) => Tile { ..boulder, paper }
-    (none, :meadow) => Tile { ..of_wear(:meadow), mark: tuft(spot), paper }
+    (none, :meadow) => Tile { ..of_wear(:meadow), mark: tufts(plot.scrub), paper }
+    (none, :gully) => Tile {
+      ..of_wear(:gully),
+      ink: blend(of_wear(:gully).ink, high_grass, plot.plants),
+      paper,
+    }
     (none, wear) => Tile { ..of_wear(wear), paper }
   }
 }

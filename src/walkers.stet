@@ -6,10 +6,10 @@ import ./slope { Slope }
 
 // Patience is the effort that someone will spend on the climb before they turn back.
 pub table Kind | costs: Costs | patience: Size                                   | share: F64 {
-  runner       | Costs { distance: 200, steepness: 10, roughness: 30 } | 36_000  | 0.15
-  hiker        | Costs { distance: 100, steepness: 35, roughness: 60 } | 48_000  | 0.35
-  family       | Costs { distance: 70, steepness: 60, roughness: 100 } | 44_000  | 0.3
-  elder        | Costs { distance: 40, steepness: 100, roughness: 100 } | 52_000 | 0.2
+  runner       | Costs { distance: 200, steepness: 10, roughness: 30 } | 34_000  | 0.15
+  hiker        | Costs { distance: 100, steepness: 35, roughness: 60 } | 45_000  | 0.35
+  family       | Costs { distance: 70, steepness: 60, roughness: 100 } | 42_000  | 0.3
+  elder        | Costs { distance: 40, steepness: 100, roughness: 100 } | 48_000 | 0.2
 }
 
 pub data Visitor { kind: Kind, costs: Costs, patience: Size }

@@ -1,0 +1,121 @@
+// One slope through the months. In each, the crew works, the walkers come, and then a storm does.
+import ./calendar { Date, Forecast }
+import ./crew { Crew, Job }
+import ./grid { Spot }
+import ./slope { Slope }
+import ./storm
+import ./terrain
+import ./walkers { Crowd }
+
+const strides_between_arrivals = 2
+
+pub type Phase = working | walking | raining(downpours_done: Size)
+
+pub data Tally { reached_top: Size = 0, turned_back: Size = 0, soil_lost: Size = 0 }
+
+pub fn Tally.since(self, earlier: Tally) -> Tally {
+  Tally {
+    reached_top: @reached_top - earlier.reached_top,
+    turned_back: @turned_back - earlier.turned_back,
+    soil_lost: @soil_lost - earlier.soil_lost,
+  }
+}
+
+pub type Game {
+  pub readonly seed: Int,
+  pub readonly slope: Slope,
+  pub readonly date: Date,
+  pub readonly forecast: Forecast,
+  pub readonly crew: Crew,
+  pub readonly phase: Phase = :working,
+  pub readonly crowd: Crowd = Crowd(),
+  // How long this month's walking has lasted.
+  strides: Size = 0,
+  // The tally at the start of each month, including this one.
+  tallies: List<Tally> = [Tally {}],
+}
+  claim @crew.workdays == @date.month().workdays
+
+pub fn Game.new(seed: Int) -> Game {
+  date = Date { index: 0 }
+  Game {
+    seed,
+    slope: terrain.generate(seed),
+    date,
+    forecast: calendar.forecast(seed, date),
+    crew: Crew(date.month().workdays),
+  }
+}
+
+pub fn Game.tally(self) -> Tally {
+  Tally {
+    reached_top: @crowd.reached_top,
+    turned_back: @crowd.turned_back,
+    soil_lost: @slope.ground.lost,
+  }
+}
+
+// The tally of the last few months that have ended.
+pub fn Game.recent_tally(self, months: Size) -> Tally {
+  require months <= @date.index
+
+  @tallies[@date.index].since(@tallies[@date.index - months])
+}
+
+pub fn Game.work(edit self, spot: Spot, job: Job) {
+  require @phase is :working
+
+  claim @slope.ground == (old @slope).ground
+  claim if fails { self == old self }
+
+  @crew.work(edit @slope, spot, job)
+}
+
+// Moves the month on by one stride of the walkers, or one downpour. The first call sends the crew
+// home, and the last begins the next month.
+pub fn Game.advance(edit self) {
+  // Soil only moves downhill.
+  claim @slope.ground.has_only_sunk_since((old @slope).ground)
+
+  // The crew gets no more time until the month is over.
+  claim @crew == old @crew or @date == (old @date).next()
+
+  match @phase {
+    :working => @phase = :walking
+    :walking => @walk()
+    :raining(done) if done < @forecast.downpours => {
+      storm.downpour(edit @slope)
+      @phase = :raining(done + 1)
+    }
+    :raining(_) => @begin_next_month()
+  }
+}
+
+pub fn Game.finish_month(edit self) {
+  claim @slope.ground.has_only_sunk_since((old @slope).ground)
+
+  @advance()
+  while @phase is not :working { @advance() }
+}
+
+fn Game.walk(edit self) {
+  @crowd.step(edit @slope)
+  if @forecast.visitors.get(@strides / strides_between_arrivals) is some(visitor) {
+    if @strides % strides_between_arrivals == 0 { @crowd.admit(visitor, @slope) }
+  } else if @crowd.has_left() {
+    @phase = :raining(0)
+  }
+
+  @strides += 1
+}
+
+fn Game.begin_next_month(edit self) {
+  @slope.age(@date.month().growth)
+  @tallies.push(@tally())
+  date = @date.next()
+  @date = date
+  @forecast = calendar.forecast(@seed, date)
+  @crew = Crew(date.month().workdays)
+  @strides = 0
+  @phase = :working
+}

@@ -1,0 +1,60 @@
+import ./grid { spot_count }
+
+test "a month brings its walkers and then its storm, and gives the crew new time" {
+  var game = Game(1), downpours = 0
+  forecast = game.forecast
+  game.work(game.slope.trailhead, :build(:steps))
+  game.advance()
+  while game.phase is not :working {
+    if game.phase is :walking { expect game.slope.ground == Game(1).slope.ground }
+    if game.phase is :raining(done) {
+      expect game.crowd.has_left()
+      downpours = done
+    }
+
+    game.advance()
+  }
+
+  expect downpours == forecast.downpours and game.crowd.set_out == forecast.visitors.size
+  expect game.date.month() is :may and game.crew.hours_left() == 24
+}
+
+test "each month's tally has all of its walkers, and the soil that's gone from the slope" (
+  seed: Int,
+  jobs: [List<(Spot, Job)>; 2],
+) {
+  set_time_limit(120s)
+  var game = Game(seed)
+  for month in jobs {
+    for (spot, job) in month {
+      game.work(spot, job) catch _ {}
+    }
+
+    visitors = game.forecast.visitors.size
+    soil = game.slope.ground.layers.sum(each => each.soil)
+    game.finish_month()
+    tally = game.recent_tally(1)
+    expect tally.reached_top + tally.turned_back == visitors
+    expect tally.soil_lost == soil - game.slope.ground.layers.sum(each => each.soil)
+  }
+
+  expect game.recent_tally(2) == game.tally()
+}
+
+test "with no crew, April's shortcuts become gullies, and walkers move to fresh ground" {
+  set_time_limit(120s)
+  var game = Game(each(1, 2))
+  off_trail = List<Spot>
+    .filled_by(spot_count, spot => spot)
+    .filter(spot => not game.slope.plots[spot].is_tread())
+  game.finish_month()
+  early = off_trail.filter(spot => game.slope.plots[spot].footfalls > 0)
+
+  for _ in 0..6 { game.finish_month() }
+  expect early.count(spot => game.slope.wear(spot) is :gully) >= 10
+
+  // The gullies only get deep in the autumn, so it's the next season's walkers who avoid them.
+  for _ in 0..7 { game.finish_month() }
+  expect off_trail.count(spot => not early.has(spot) and game.slope.plots[spot].footfalls >= 10)
+    >= 10
+}
