@@ -1,15 +1,57 @@
 // The state of the interface, and what the player can do to it.
+import ./crew { Job, Refusal }
+import ./game { Game }
 import ./grid { Spot }
-import ./slope { Slope }
-import ./terrain
 
-pub data App { seed: Int, slope: Slope, cursor: Spot }
+pub data App {
+  game: Game,
+  cursor: Spot,
+  // The last job that was asked for. While `is_repeating`, it's done wherever the cursor goes.
+  job: Job = :build(:trail),
+  is_repeating: Bool = false,
+  refusal: Refusal? = none,
+  // The spot of each of this month's jobs, and the game as it was before that job.
+  undo_stack: List<(Spot, Frozen<Game>)> = [],
+}
 
 pub fn App.new(seed: Int) -> App {
-  slope = terrain.generate(seed)
-  App { seed, cursor: slope.trailhead, slope }
+  game = Game(seed)
+  App { cursor: game.slope.trailhead, game }
 }
 
 pub fn App.move_cursor(edit self, right: Int, down: Int) {
   @cursor = grid.offset(@cursor, right, down) else return
+  @refusal = none
+  if @is_repeating { @work(@job) }
 }
+
+pub fn App.work(edit self, job: Job) {
+  @job = job
+  @refusal = none
+  before = Frozen.of(@game)
+  @game.work(@cursor, job) catch refusal {
+    @refusal = refusal
+    return
+  }
+
+  @undo_stack.push((@cursor, before))
+}
+
+pub fn App.undo(edit self) {
+  @refusal = none
+  (spot, before) = @undo_stack.pop() else return
+  @cursor = spot
+  @game = before.value
+}
+
+// Sends the crew home, and lets the walkers come.
+pub fn App.open_trail(edit self) {
+  @undo_stack.clear()
+  @is_repeating = false
+  @refusal = none
+  @game.advance()
+}
+
+pub fn App.advance(edit self) { @game.advance() }
+
+pub fn App.finish_month(edit self) { @game.finish_month() }

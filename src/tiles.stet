@@ -2,6 +2,8 @@
 import extra/tui { Color, Run, Style }
 import ./grid { Spot }
 import ./slope { Percent, Slope, Structure, Wear }
+import ./storm { Stream }
+import ./walkers { Kind }
 
 // Red, green and blue, as in 0xff8000.
 pub type Rgb = Int where 0 <= it <= 0xffffff
@@ -12,6 +14,12 @@ pub data Tile { mark: Text, ink: Rgb, paper: Rgb }
 pub fn color(rgb: Rgb) -> Color { :rgb(u8(rgb >> 16), u8((rgb >> 8) & 255), u8(rgb & 255)) }
 
 pub fn Tile.style(self) -> Style { Style { color: color(@ink), background: color(@paper) } }
+
+pub fn Tile.run(self) -> Run { Run { text: @mark, style: @style() } }
+
+pub fn Tile.dimmed(self) -> Tile {
+  Tile { mark: @mark, ink: blend(@ink, night, 40), paper: blend(@paper, night, 45) }
+}
 
 // Returns the color that's `percent` of the way to `to`, stopping at either end.
 pub fn blend(from: Rgb, to: Rgb, percent: Int) -> Rgb {
@@ -24,10 +32,14 @@ pub fn blend(from: Rgb, to: Rgb, percent: Int) -> Rgb {
 const grass = 0x3f7a3a
 const high_grass = 0x6f9350
 const earth = 0x8a6238
+const night = 0x08141c
 const scar = 0x3c150d
 
 pub const trailhead = Tile { mark: "P ", ink: 0xffffff, paper: 0x2456b0 }
 pub const viewpoint = Tile { mark: "★ ", ink: 0x402800, paper: 0xffd23e }
+pub const cursor = Tile { mark: "[]", ink: 0x000000, paper: 0xffffff }
+pub const repeating_cursor = Tile { mark: "<>", ink: 0x000000, paper: 0xffa030 }
+pub const raindrop = Tile { mark: "¦ ", ink: 0xd8ecff, paper: grass }
 pub const pine = Tile { mark: "◢◣", ink: 0x123d24, paper: grass }
 pub const boulder = Tile { mark: "▟▙", ink: 0xa4a8a6, paper: grass }
 
@@ -58,7 +70,7 @@ fn lit(slope: Slope, spot: Spot, paper: Rgb) -> Rgb {
   left = grid.offset(spot, -1, 0) else spot
   right = grid.offset(spot, 1, 0) else spot
   tilt = slope.ground.height(right) - slope.ground.height(left)
-  if tilt > 0 { blend(paper, 0xf4f0b0, tilt / 6) } else { blend(paper, 0x08141c, -tilt / 3) }
+  if tilt > 0 { blend(paper, 0xf4f0b0, tilt / 6) } else { blend(paper, night, -tilt / 3) }
 }
 
 fn ground_color(slope: Slope, spot: Spot) -> Rgb {
@@ -66,16 +78,6 @@ fn ground_color(slope: Slope, spot: Spot) -> Rgb {
   depth = slope.ground.gully_depth(spot)
   exposed = blend(earth, scar, depth * 2)
   lit(slope, spot, blend(exposed, blend(green, scar, depth), slope.plots[spot].plants))
-}
-
-pub fn landmark(slope: Slope, spot: Spot) -> Tile? {
-  if spot == slope.trailhead {
-    trailhead
-  } else if spot == slope.viewpoint {
-    viewpoint
-  } else {
-    none
-  }
 }
 
 // The square as someone on the slope would see it. A structure fades into the ground as it decays.
@@ -98,6 +100,49 @@ pub fn land(slope: Slope, spot: Spot) -> Tile {
     }
     (none, wear) => Tile { ..of_wear(wear), paper }
   }
+}
+
+table walker_color(kind: Kind) -> Rgb {
+  :runner => 0xff5a4d
+  :hiker  => 0xffe14d
+  :family => 0xf08cff
+  :elder  => 0x6ee7f0
+}
+
+pub fn walker(kind: Kind, sign: Char) -> Tile {
+  Tile { mark: "{kind.name.first_bytes(1)}{sign}", ink: night, paper: walker_color(kind) }
+}
+
+// The arrow that points from a spot to its neighbor.
+fn arrow(from: Spot, to: Spot) -> Char {
+  arrows: [[Char; 3]; 3] = [['↖', '↑', '↗'], ['←', '·', '→'], ['↙', '↓', '↘']]
+  arrows[grid.row(to) - grid.row(from) + 1][grid.column(to) - grid.column(from) + 1]
+}
+
+pub table Flow | least_water: Size | paper: Rgb {
+  trickle      | 90                | 0x24507c
+  stream       | 250               | 0x1f6fd0
+  torrent      | 600               | 0x4aa8ff
+}
+
+pub fn of_flow(flow: Flow, sign: Char) -> Tile {
+  second: Char = match flow {
+    :trickle => ' '
+    :stream => '~'
+    :torrent => sign
+  }
+
+  Tile { mark: "{sign}{second}", ink: 0xe8f4ff, paper: flow.paper }
+}
+
+// Returns none if there's too little water to see.
+pub fn stream(spot: Spot, running: Stream) -> Tile? {
+  flow = try Flow.all.last_where(each => running.water >= each.least_water)
+  of_flow(flow, match running.outlet {
+    :neighbor(next) => arrow(spot, next)
+    :off_map => '↓'
+    :puddle => '~'
+  })
 }
 
 test blend {

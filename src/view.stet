@@ -1,25 +1,17 @@
-// What the screen shows, and what each key does.
+// The layout of the screen.
 import extra/term_ui as ui
-import extra/tui { Frame, Key, Style }
+import extra/tui { Run, Style }
 import ./app { App }
-import ./grid { Spot, spot_count }
-import ./slope { Slope }
-import ./tiles { Tile }
+import ./controls
+import ./picture
+import ./sidebar
+import ./wording
 
 const screen_columns = 80
 const screen_rows = 24
 
-// The digits are laid out as on a number pad.
-const moves: List<(List<Key>, Int, Int)> = [
-  ([:left, :char('h'), :char('4')], -1, 0),
-  ([:right, :char('l'), :char('6')], 1, 0),
-  ([:up, :char('k'), :char('8')], 0, -1),
-  ([:down, :char('j'), :char('2')], 0, 1),
-  ([:home, :char('7')], -1, -1),
-  ([:page_up, :char('9')], 1, -1),
-  ([:end, :char('1')], -1, 1),
-  ([:page_down, :char('3')], 1, 1),
-]
+const bold = Style { bold: true }
+const dim = Style { dim: true }
 
 // This runs again after every key or timer, so it changes the state only inside a handler.
 pub fn show(edit app: App) {
@@ -30,50 +22,37 @@ pub fn show(edit app: App) {
       return
     }
 
-    handle_keys(edit app)
+    controls.handle(edit app)
     margins = ((columns - screen_columns) / 2, (rows - screen_rows) / 2)
     ui.column(padding: margins, () => screen(app))
   })
 }
 
-fn handle_keys(edit app: App) {
-  for (keys, right, down) in moves {
-    for key in keys {
-      if ui.is_pressed(key) { app.move_cursor(right, down) }
-    }
-  }
-
-  if ui.is_pressed(:char('q')) { ui.quit() }
-}
-
 fn screen(app: App) {
-  ui.label("Switchbacks and Shortcuts", style: Style { bold: true })
-  ui.canvas(:fixed(grid.columns * 2), :fixed(grid.rows), (edit frame) => draw_map(edit frame, app))
-  ui.label(describe(app.slope, app.cursor))
-}
+  game = app.game
+  ui.row(gap: 2, () => {
+    ui.label("{game.date.month().title}, season {game.date.season()}", style: bold)
+    ui.label(wording.forecast(game), width: :fill)
+    ui.label("Switchbacks", style: dim)
+  })
 
-fn draw_map(edit frame: Frame, app: App) {
-  for spot in 0..spot_count {
-    var tile = tiles.landmark(app.slope, spot) else tiles.land(app.slope, spot)
-    if spot == app.cursor { tile = Tile { mark: "[]", ink: 0x000000, paper: 0xffffff } }
-    frame.put(grid.column(spot) * 2, grid.row(spot), tile.mark, tile.style())
-  }
-}
+  ui.row(gap: 1, () => {
+    picture.show(app)
+    sidebar.show(app)
+  })
 
-fn describe(slope: Slope, spot: Spot) -> Text {
-  plot = slope.plots[spot]
-  var facts = List<Text>()
-  if spot == slope.trailhead { facts.push("trailhead") }
-  if spot == slope.viewpoint { facts.push("viewpoint") }
-  if plot.work is some(work) {
-    facts.push("{work.structure.name}, {work.condition}% sound")
-  } else if plot.obstacle is some(obstacle) {
-    facts.push(obstacle.name)
+  ui.label(wording.square(game.slope, app.cursor))
+  if app.refusal is some(reason) {
+    ui.label(wording.refusal(reason), style: Style { color: :red, bold: true })
   } else {
-    facts.push("{slope.wear(spot).name}, {plot.plants}% plants")
+    ui.label(wording.news(game), style: Style { color: :yellow })
   }
 
-  gain = slope.ground.gain(spot)
-  facts.push("soil {slope.ground.soil(spot)} cm ({if gain < 0 { "" } else { "+" }}{gain})")
-  "[] {facts.join(" · ")}"
+  var hints = List<Run>()
+  for (key, action) in controls.hints(app) {
+    hints.push(Run { text: key, style: bold })
+    hints.push(Run { text: " {action}  ", style: dim })
+  }
+
+  ui.styled_text(hints, wraps: false)
 }

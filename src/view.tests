@@ -1,5 +1,7 @@
 // A Session runs the view with no terminal.
 
+import ./grid
+
 const up = "\x1b[A"
 
 type Player { app: App, session: ui.Session }
@@ -35,4 +37,50 @@ test "a terminal of any size shows the game or says that it's too small" (column
   text = player.press("")
   expect text.contains("★") == (columns >= 80 and rows >= 24)
   if 20 <= columns < 80 and rows >= 4 { expect text.contains("Make the terminal") }
+}
+
+test "a job's key does it at the cursor, and u takes it back" {
+  var player = Player()
+  expect player.press("d").contains("drain, 100% sound")
+  expect player.press("s").contains("23 h left")
+  expect player.press("kku").contains("drain, 100% sound")
+  player.press("uu")
+  expect player.app.game == App.new(1).game
+}
+
+test "the screen says why a job was refused, until the cursor moves" {
+  var player = Player()
+  expect player.press("b").contains("have to stay open")
+  expect not player.press("k").contains("have to stay open")
+  expect player.press("j" + "sx".repeat(4) + "s").contains("That takes 6 h")
+}
+
+test "Space repeats the last job wherever the cursor goes, until it's pressed again" {
+  var player = Player()
+  expect player.press("d hh").contains("3 h repeat")
+  player.press(" hh")
+  expect player.app.game.slope.plots.count(plot => plot.has(:drain)) == 3
+}
+
+test "once the trail is open, nothing can be built or taken back" {
+  var player = Player()
+  player.press("d \r")
+  opened = player.app.game
+  player.press("utsxhb h\r")
+  expect player.app.game == opened
+  expect player.press("fu").contains("May, season 1")
+}
+
+test "a month comes out the same whether it's watched or skipped" {
+  set_time_limit(120s)
+  var watcher = Player(), skipper = Player(), seen = ""
+  watcher.press("d\r")
+  while watcher.app.game.phase is not :working {
+    watcher.session.advance(watcher.session.next_timeout() else panic("the month has stalled"))
+    seen.add(watcher.press(""))
+  }
+
+  expect seen.contains("h↑") and seen.contains("h↓") and seen.contains("¦")
+  expect skipper.press("d\rff").contains("Last month: ")
+  expect watcher.app.game == skipper.app.game
 }

@@ -1,0 +1,64 @@
+// What each key and timer does.
+import extra/term_ui as ui
+import extra/tui { Key }
+import ./app { App }
+import ./crew { Job }
+
+const stride_time = 45ms
+const downpour_time = 500ms
+
+// The digits are laid out as on a number pad.
+const moves: List<(List<Key>, Int, Int)> = [
+  ([:left, :char('h'), :char('4')], -1, 0),
+  ([:right, :char('l'), :char('6')], 1, 0),
+  ([:up, :char('k'), :char('8')], 0, -1),
+  ([:down, :char('j'), :char('2')], 0, 1),
+  ([:home, :char('7')], -1, -1),
+  ([:page_up, :char('9')], 1, -1),
+  ([:end, :char('1')], -1, 1),
+  ([:page_down, :char('3')], 1, 1),
+]
+
+pub const job_keys: List<(Char, Job)> = [
+  ('t', :build(:trail)),
+  ('s', :build(:steps)),
+  ('d', :build(:drain)),
+  ('b', :build(:brush)),
+  ('x', :clear),
+]
+
+pub fn handle(edit app: App) {
+  for (keys, right, down) in moves {
+    for key in keys {
+      if ui.is_pressed(key) { app.move_cursor(right, down) }
+    }
+  }
+
+  if ui.is_pressed(:char('q')) { ui.quit() }
+
+  match app.game.phase {
+    :working => handle_work(edit app)
+    :walking => if ui.every("stride", stride_time) { app.advance() }
+    :raining(_) => if ui.every("downpour", downpour_time) { app.advance() }
+  }
+
+  // This isn't Enter, or a press that came a moment late would waste the next month's workdays.
+  if app.game.phase is not :working and ui.is_pressed(:char('f')) { app.finish_month() }
+}
+
+fn handle_work(edit app: App) {
+  for (key, job) in job_keys {
+    if ui.is_pressed(:char(key)) { app.work(job) }
+  }
+
+  if ui.is_pressed(:char(' ')) { app.is_repeating = not app.is_repeating }
+  if ui.is_pressed(:escape) { app.is_repeating = false }
+  if ui.is_pressed(:char('u')) { app.undo() }
+  if ui.is_pressed(:enter) { app.open_trail() }
+}
+
+// The keys that are worth a reminder just now, and what each does.
+pub fn hints(app: App) -> List<(Str, Str)> {
+  if app.game.phase is not :working { return [("f", "finish the month"), ("q", "quit")] }
+  [("←↑↓→", "move"), ("Space", "repeat"), ("u", "undo"), ("Enter", "open trail"), ("q", "quit")]
+}

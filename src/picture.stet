@@ -1,0 +1,57 @@
+// Draws the map, with the walkers or the rain that are on it.
+import splitmix
+import extra/term_ui as ui
+import ./app { App }
+import ./grid { spot_count }
+import ./slope { Slope }
+import ./storm
+import ./tiles { Tile }
+import ./walkers { Crowd }
+
+const raindrop_time = 90ms
+
+pub fn show(app: App) {
+  slope = app.game.slope
+  is_raining = app.game.phase is :raining(_)
+  if is_raining { _ = ui.every("raindrops", raindrop_time) }
+  beat = ui.elapsed().ms() / raindrop_time.ms()
+
+  ui.canvas(:fixed(grid.columns * 2), :fixed(grid.rows), (edit frame) => {
+    var squares = List.filled_by(spot_count, spot => tiles.land(slope, spot))
+    if is_raining { add_rain(edit squares, slope, beat) }
+    add_walkers(edit squares, app.game.crowd)
+    squares[slope.trailhead] = tiles.trailhead
+    squares[slope.viewpoint] = tiles.viewpoint
+    squares[app.cursor] = if app.is_repeating { tiles.repeating_cursor } else { tiles.cursor }
+    for spot, tile in squares {
+      frame.put(grid.column(spot) * 2, grid.row(spot), tile.mark, tile.style())
+    }
+  })
+}
+
+fn add_walkers(edit squares: [Tile], crowd: Crowd) {
+  for walker in crowd.descending {
+    squares[walker.spot] = tiles.walker(walker.visitor.kind, '↓')
+  }
+
+  for walker in crowd.climbing {
+    squares[walker.spot] = tiles.walker(walker.visitor.kind, '↑')
+  }
+}
+
+fn add_streams(edit squares: [Tile], slope: Slope) {
+  for spot, stream in storm.streams(slope) {
+    squares[spot] = tiles.stream(spot, stream) else squares[spot].dimmed()
+  }
+}
+
+// The drops fall by a row with each beat.
+fn add_rain(edit squares: [Tile], slope: Slope, beat: Int) {
+  for spot in 0..spot_count {
+    if splitmix.mix(u64.wrap(spot - beat * grid.columns)) % 11 == 0 {
+      squares[spot] = Tile { ..tiles.raindrop, paper: squares[spot].paper }
+    }
+  }
+
+  add_streams(edit squares, slope)
+}

@@ -1,0 +1,60 @@
+// The column beside the map: the crew's time, its jobs and the tally.
+import extra/term_ui as ui
+import extra/tui { Run, Style }
+import ./app { App }
+import ./controls
+import ./crew { Crew, Job, hours_per_workday, hours_to_build, hours_to_clear }
+import ./tiles
+
+const heading = Style { bold: true, color: :cyan }
+
+pub fn show(app: App) {
+  ui.column(width: :fill, () => {
+    show_time(app.game.crew)
+    for (key, job) in controls.job_keys { show_job(key, job, app.is_repeating and job == app.job) }
+    ui.label("")
+    show_tally(app)
+  })
+}
+
+// Each workday is a bar, with a block for every two hours.
+fn show_time(crew: Crew) {
+  ui.label("{crew.workdays} workdays, {crew.hours_left()} h left", style: heading)
+  var bars = ""
+  for hour in 0..crew.workdays * hours_per_workday by 2 {
+    if hour > 0 and hour % hours_per_workday == 0 { bars.add(" ") }
+    left = crew.hours_left() - hour
+    bars.add(if left >= 2 { "█" } else if left == 1 { "▌" } else { "·" })
+  }
+
+  ui.label(bars, style: Style { color: :yellow })
+}
+
+fn show_job(key: Char, job: Job, is_repeating: Bool) {
+  (sample, name, hours) = match job {
+    :build(structure) => {
+      (tiles.of_structure(structure).run(), structure.name, hours_to_build(structure))
+    }
+    :clear => (Run { text: "  " }, "clear", hours_to_clear)
+  }
+
+  ui.styled_text(
+    runs: [
+      Run { text: "{key} ", style: Style { bold: true } },
+      sample,
+      Run { text: " {name} {hours} h " },
+      Run { text: if is_repeating { "repeat" } else { "" }, style: Style { reverse: true } },
+    ],
+    wraps: false,
+  )
+}
+
+fn show_tally(app: App) {
+  tally = app.game.tally()
+  ui.label("Tally", style: heading)
+  show_count("Reached top", tally.reached_top)
+  show_count("Turned back", tally.turned_back)
+  show_count("Soil lost", tally.soil_lost)
+}
+
+fn show_count(title: Str, count: Int) { ui.label("{title.pad_end(11)}{"{count}".pad_start(6)}") }

@@ -1,0 +1,62 @@
+// The sentences that tell the player what's going on.
+import ./crew { Refusal }
+import ./game { Game, Tally }
+import ./grid { Spot }
+import ./slope { Slope }
+
+pub fn refusal(reason: Refusal) -> Text {
+  match reason {
+    :obstructed => "The crew can't shift that."
+    :landmark => "The trailhead and the viewpoint have to stay open."
+    :already_sound => "That needs no mending."
+    :nothing_to_clear => "Nothing is built there."
+    :out_of_time(needed) => {
+      "That takes {needed} h, which the crew doesn't have. Enter opens the trail."
+    }
+  }
+}
+
+table storm_name(downpours: Size) -> Str {
+  0..=2 => "a shower"
+  3     => "a storm"
+  4..=5 => "a heavy storm"
+  else  => "a cloudburst"
+}
+
+pub fn forecast(game: Game) -> Text {
+  "{game.forecast.visitors.size} walkers, then {storm_name(game.forecast.downpours)}"
+}
+
+pub fn tally(counts: Tally) -> Text {
+  soil = counts.soil_lost.with_noun("unit", "units")
+  "{counts.reached_top} reached the top, {counts.turned_back} turned back, {soil} of soil lost."
+}
+
+pub fn news(game: Game) -> Text {
+  match game.phase {
+    :working if game.date.index == 0 =>
+      "The old trail has no drains, and its bends invite shortcuts."
+    :working => "Last month: {tally(game.recent_tally(1))}"
+    :walking =>
+      "{game.crowd.climbing.size} on the way up, {game.crowd.descending.size} on the way down."
+    :raining(_) => "The rain finds the bare ground."
+  }
+}
+
+pub fn square(slope: Slope, spot: Spot) -> Text {
+  plot = slope.plots[spot]
+  var facts = List<Text>()
+  if spot == slope.trailhead { facts.push("trailhead") }
+  if spot == slope.viewpoint { facts.push("viewpoint") }
+  if plot.work is some(work) {
+    facts.push("{work.structure.name}, {work.condition}% sound")
+  } else if plot.obstacle is some(obstacle) {
+    facts.push(obstacle.name)
+  } else {
+    facts.push("{slope.wear(spot).name}, {plot.plants}% plants")
+  }
+
+  gain = slope.ground.gain(spot)
+  facts.push("soil {slope.ground.soil(spot)} cm ({if gain < 0 { "" } else { "+" }}{gain})")
+  "[] {facts.join(" · ")}"
+}
