@@ -2,10 +2,12 @@
 import ./crew { Job, Refusal }
 import ./game { Game }
 import ./grid { Spot }
+import ./lenses { Lens }
 
 pub data App {
   game: Game,
   cursor: Spot,
+  lens: Lens = :land,
   // The last job that was asked for. While `is_repeating`, it's done wherever the cursor goes.
   job: Job = :build(:trail),
   is_repeating: Bool = false,
@@ -55,3 +57,8 @@ pub fn App.open_trail(edit self) {
 pub fn App.advance(edit self) { @game.advance() }
 
 pub fn App.finish_month(edit self) { @game.finish_month() }
+
+// During a storm, the plain view of the land shows the water too.
+pub fn App.shown_lens(self) -> Lens {
+  if @lens is :land and @game.phase is :raining(_) { :water } else { @lens }
+}

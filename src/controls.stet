@@ -34,6 +34,11 @@ pub fn handle(edit app: App) {
     }
   }
 
+  if ui.is_pressed(:tab) or ui.is_pressed(:char('v')) { app.lens = app.lens.turned(1) }
+  if ui.is_pressed(:tab, mods: :shift) or ui.is_pressed(:char('V')) {
+    app.lens = app.lens.turned(-1)
+  }
+
   if ui.is_pressed(:char('q')) { ui.quit() }
 
   match app.game.phase {
@@ -59,6 +64,16 @@ fn handle_work(edit app: App) {
 
 // The keys that are worth a reminder just now, and what each does.
 pub fn hints(app: App) -> List<(Str, Str)> {
-  if app.game.phase is not :working { return [("f", "finish the month"), ("q", "quit")] }
-  [("←↑↓→", "move"), ("Space", "repeat"), ("u", "undo"), ("Enter", "open trail"), ("q", "quit")]
+  if app.game.phase is not :working {
+    return [("f", "finish the month"), ("Tab", "view"), ("q", "quit")]
+  }
+
+  [
+    ("←↑↓→", "move"),
+    ("Space", "repeat"),
+    ("u", "undo"),
+    ("Tab", "view"),
+    ("Enter", "open trail"),
+    ("q", "quit"),
+  ]
 }

@@ -3,7 +3,6 @@ import splitmix
 import extra/term_ui as ui
 import ./app { App }
 import ./grid { spot_count }
-import ./slope { Slope }
 import ./storm
 import ./tiles { Tile }
 import ./walkers { Crowd }
@@ -17,8 +16,8 @@ pub fn show(app: App) {
   beat = ui.elapsed().ms() / raindrop_time.ms()
 
   ui.canvas(:fixed(grid.columns * 2), :fixed(grid.rows), (edit frame) => {
-    var squares = List.filled_by(spot_count, spot => tiles.land(slope, spot))
-    if is_raining { add_rain(edit squares, slope, beat) }
+    var squares = app.shown_lens().map(slope)
+    if is_raining { add_raindrops(edit squares, beat) }
     add_walkers(edit squares, app.game.crowd)
     squares[slope.trailhead] = tiles.trailhead
     squares[slope.viewpoint] = tiles.viewpoint
@@ -39,19 +38,11 @@ fn add_walkers(edit squares: [Tile], crowd: Crowd) {
   }
 }
 
-fn add_streams(edit squares: [Tile], slope: Slope) {
-  for spot, stream in storm.streams(slope) {
-    squares[spot] = tiles.stream(spot, stream) else squares[spot].dimmed()
-  }
-}
-
 // The drops fall by a row with each beat.
-fn add_rain(edit squares: [Tile], slope: Slope, beat: Int) {
+fn add_raindrops(edit squares: [Tile], beat: Int) {
   for spot in 0..spot_count {
-    if splitmix.mix(u64.wrap(spot - beat * grid.columns)) % 11 == 0 {
+    if splitmix.mix(u64.wrap(spot - beat * grid.columns)) % 17 == 0 {
       squares[spot] = Tile { ..tiles.raindrop, paper: squares[spot].paper }
     }
   }
-
-  add_streams(edit squares, slope)
 }

@@ -3,17 +3,21 @@ import extra/term_ui as ui
 import extra/tui { Run, Style }
 import ./app { App }
 import ./controls
-import ./crew { Crew, Job, hours_per_workday, hours_to_build, hours_to_clear }
+import ./crew { Crew, Job, hours_for, hours_per_workday, hours_to_build, hours_to_clear }
+import ./lenses { LegendEntry }
 import ./tiles
+import ./walkers { Kind }
 
 const heading = Style { bold: true, color: :cyan }
 
 pub fn show(app: App) {
   ui.column(width: :fill, () => {
     show_time(app.game.crew)
-    for (key, job) in controls.job_keys { show_job(key, job, app.is_repeating and job == app.job) }
+    for (key, job) in controls.job_keys { show_job(app, key, job) }
     ui.label("")
     show_tally(app)
+    ui.label("")
+    show_legend(app)
   })
 }
 
@@ -30,23 +34,25 @@ fn show_time(crew: Crew) {
   ui.label(bars, style: Style { color: :yellow })
 }
 
-fn show_job(key: Char, job: Job, is_repeating: Bool) {
-  (sample, name, hours) = match job {
+// Shows what a job would take at the cursor. If it can't be done there, its usual time is dimmed.
+fn show_job(app: App, key: Char, job: Job) {
+  (sample, name, usual_hours) = match job {
     :build(structure) => {
       (tiles.of_structure(structure).run(), structure.name, hours_to_build(structure))
     }
     :clear => (Run { text: "  " }, "clear", hours_to_clear)
   }
 
-  ui.styled_text(
-    runs: [
-      Run { text: "{key} ", style: Style { bold: true } },
-      sample,
-      Run { text: " {name} {hours} h " },
-      Run { text: if is_repeating { "repeat" } else { "" }, style: Style { reverse: true } },
-    ],
-    wraps: false,
-  )
+  hours: Size? = hours_for(app.game.slope, app.cursor, job) catch _ { none }
+  is_repeating = app.is_repeating and job == app.job
+  runs: List<Run> = [
+    Run { text: "{key} ", style: Style { bold: true } },
+    sample,
+    Run { text: " {name} {hours else usual_hours} h ", style: Style { dim: hours is none } },
+    Run { text: if is_repeating { "repeat" } else { "" }, style: Style { reverse: true } },
+  ]
+
+  ui.styled_text(runs, wraps: false)
 }
 
 fn show_tally(app: App) {
@@ -58,3 +64,17 @@ fn show_tally(app: App) {
 }
 
 fn show_count(title: Str, count: Int) { ui.label("{title.pad_end(11)}{"{count}".pad_start(6)}") }
+
+fn show_legend(app: App) {
+  lens = app.shown_lens()
+  entries = if lens is :land and app.game.phase is :walking {
+    Kind.all.map(kind => LegendEntry { sample: tiles.walker(kind, '↑'), meaning: kind.name })
+  } else {
+    lens.legend(app.game.slope)
+  }
+
+  ui.label(lens.title, style: heading)
+  for entry in entries {
+    ui.styled_text([entry.sample.run(), Run { text: " {entry.meaning}" }], wraps: false)
+  }
+}

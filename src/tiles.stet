@@ -21,6 +21,10 @@ pub fn Tile.dimmed(self) -> Tile {
   Tile { mark: @mark, ink: blend(@ink, night, 40), paper: blend(@paper, night, 45) }
 }
 
+pub fn Tile.failing(self) -> Tile {
+  Tile { mark: "{@mark.char_list()[0]}!", ink: 0xff3020, paper: @paper }
+}
+
 // Returns the color that's `percent` of the way to `to`, stopping at either end.
 pub fn blend(from: Rgb, to: Rgb, percent: Int) -> Rgb {
   share = percent.clamp(0, 100)
@@ -80,12 +84,16 @@ fn ground_color(slope: Slope, spot: Spot) -> Rgb {
   lit(slope, spot, blend(exposed, blend(green, scar, depth), slope.plots[spot].plants))
 }
 
-// The square as someone on the slope would see it. A structure fades into the ground as it decays.
+const failing_condition = 35
+
+// The square as someone on the slope would see it. A structure fades into the ground as it decays,
+// until it's flagged as failing.
 pub fn land(slope: Slope, spot: Spot) -> Tile {
   plot = slope.plots[spot]
   paper = ground_color(slope, spot)
   if plot.work is some(work) {
     tile = of_structure(work.structure)
+    if work.condition < failing_condition { return tile.failing() }
     return Tile { ..tile, paper: blend(paper, tile.paper, 30 + work.condition * 7 / 10) }
   }
 

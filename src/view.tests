@@ -84,3 +84,26 @@ test "a month comes out the same whether it's watched or skipped" {
   expect skipper.press("d\rff").contains("Last month: ")
   expect watcher.app.game == skipper.app.game
 }
+
+test "Tab goes around the views, and looking changes nothing" {
+  var player = Player()
+  player.press("\rf")
+  game = player.app.game
+  for title in ["Likely routes", "Where rain runs", "All footfalls", "Soil moved", "The land"] {
+    text = player.press("\t")
+    expect text.contains(title) and not text.contains("…")
+  }
+
+  expect player.press("\x1b[Z").contains("Soil moved") and player.app.game == game
+}
+
+test "the likely routes change as soon as brush is laid across a shortcut" {
+  var player = Player()
+  before = player.press("\t")
+  squares = player.app.lens.map(player.app.game.slope)
+  shortcut = squares.find_where(tile => tile.mark == "r ") else panic("no shortcut")
+  player.app.cursor = shortcut
+  player.press("b")
+  expect before.contains("runner ")
+  expect player.app.lens.map(player.app.game.slope)[shortcut].mark == "##"
+}
