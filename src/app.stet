@@ -4,8 +4,13 @@ import ./game { Game }
 import ./grid { Spot }
 import ./lenses { Lens }
 
+pub type Dialog = | season_report
+
 pub data App {
   game: Game,
+  // The same slope, walkers and weather, with no work ever done.
+  untended: Game,
+  dialog: Dialog? = none,
   cursor: Spot,
   lens: Lens = :land,
   // The last job that was asked for. While `is_repeating`, it's done wherever the cursor goes.
@@ -18,7 +23,7 @@ pub data App {
 
 pub fn App.new(seed: Int) -> App {
   game = Game(seed)
-  App { cursor: game.slope.trailhead, game }
+  App { cursor: game.slope.trailhead, untended: game, game }
 }
 
 pub fn App.move_cursor(edit self, right: Int, down: Int) {
@@ -51,12 +56,23 @@ pub fn App.open_trail(edit self) {
   @undo_stack.clear()
   @is_repeating = false
   @refusal = none
-  @game.advance()
+  @advance()
 }
 
-pub fn App.advance(edit self) { @game.advance() }
+// Moves both slopes on. Their months differ in length, so the untended one waits or catches up.
+pub fn App.advance(edit self) {
+  date = @game.date
+  if @untended.date == date { @untended.advance() }
+  @game.advance()
+  if @game.date == date { return }
 
-pub fn App.finish_month(edit self) { @game.finish_month() }
+  if @untended.date == date { @untended.finish_month() }
+  if @game.date.season() > date.season() { @dialog = :season_report }
+}
+
+pub fn App.finish_month(edit self) {
+  while @game.phase is not :working { @advance() }
+}
 
 // During a storm, the plain view of the land shows the water too.
 pub fn App.shown_lens(self) -> Lens {

@@ -1,5 +1,3 @@
-import ./grid { spot_count }
-
 test "a month brings its walkers and then its storm, and gives the crew new time" {
   var game = Game(1), downpours = 0
   forecast = game.forecast
@@ -44,9 +42,7 @@ test "each month's tally has all of its walkers, and the soil that's gone from t
 test "with no crew, April's shortcuts become gullies, and walkers move to fresh ground" {
   set_time_limit(120s)
   var game = Game(each(1, 2))
-  off_trail = List<Spot>
-    .filled_by(spot_count, spot => spot)
-    .filter(spot => not game.slope.plots[spot].is_tread())
+  off_trail = grid.spots.filter(spot => not game.slope.plots[spot].is_tread())
   game.finish_month()
   early = off_trail.filter(spot => game.slope.plots[spot].footfalls > 0)
 

@@ -11,6 +11,8 @@ const diagonal_length = 424
 // A square of the map, numbered in reading order.
 pub type Spot = Int where 0 <= it < spot_count
 
+pub const spots: List<Spot> = List.filled_by(spot_count, spot => spot)
+
 pub fn column(spot: Spot) -> Int { spot % columns }
 
 pub fn row(spot: Spot) -> Int { spot / columns }

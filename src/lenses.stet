@@ -21,7 +21,7 @@ pub fn Lens.turned(self, places: Int) -> Lens {
 
 // Returns a tile for each spot.
 pub fn Lens.map(self, slope: Slope) -> List<Tile> {
-  match self {
+  var squares = match self {
     :land => List.filled_by(spot_count, spot => tiles.land(slope, spot))
     :routes => {
       users = likely_users(slope)
@@ -37,6 +37,10 @@ pub fn Lens.map(self, slope: Slope) -> List<Tile> {
     :boots => over_land(slope, spot => footfall_tile(slope.plots[spot].footfalls))
     :soil => over_land(slope, spot => soil_tile(slope.ground.gain(spot)))
   }
+
+  squares[slope.trailhead] = tiles.trailhead
+  squares[slope.viewpoint] = tiles.viewpoint
+  squares
 }
 
 fn over_land(slope: Slope, highlight: fn(Spot) -> Tile?) -> List<Tile> {

@@ -7,6 +7,7 @@ import screen_io { ScreenIo }
 import terminal
 import extra/term_ui as ui
 import ./app { App }
+import ./report
 import ./view
 
 // Maintain a mountain path that walkers and rainwater both want to straighten.
@@ -44,6 +45,7 @@ fn main() -> u8 {
     return io.report(1, "switchbacks: can't use the terminal: {e}")
   }
 
+  Console.print(report.farewell(app, terminal.palette(:output)))
   match ending {
     :quit => 0
     :interrupted => 130  // as a shell reports Ctrl-C

@@ -36,3 +36,18 @@ test "it says so if there's no terminal" {
   Terminal.attached = false
   expect main() == 1 and Log.lines.any(line => line.contains("can't use the terminal"))
 }
+
+test "the map and the tally are left on the terminal" {
+  run_as_written()
+  Env.arguments = ["42"]
+  Stdin.after(1s, "\rf")
+  Stdin.after(2s, "q")
+  expect main() == 0
+  expect Stdout.out.contains("Slope 42 in May, season 1") and Stdout.out.contains("Your crew: ")
+}
+
+test "a seed that isn't a number is refused" {
+  Env.arguments = ["steep"]
+  Terminal.attached = false
+  expect main() == 2
+}

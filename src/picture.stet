@@ -19,8 +19,6 @@ pub fn show(app: App) {
     var squares = app.shown_lens().map(slope)
     if is_raining { add_raindrops(edit squares, beat) }
     add_walkers(edit squares, app.game.crowd)
-    squares[slope.trailhead] = tiles.trailhead
-    squares[slope.viewpoint] = tiles.viewpoint
     squares[app.cursor] = if app.is_repeating { tiles.repeating_cursor } else { tiles.cursor }
     for spot, tile in squares {
       frame.put(grid.column(spot) * 2, grid.row(spot), tile.mark, tile.style())

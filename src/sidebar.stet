@@ -7,6 +7,7 @@ import ./crew { Crew, Job, hours_for, hours_per_workday, hours_to_build, hours_t
 import ./lenses { LegendEntry }
 import ./tiles
 import ./walkers { Kind }
+import ./wording
 
 const heading = Style { bold: true, color: :cyan }
 
@@ -56,14 +57,22 @@ fn show_job(app: App, key: Char, job: Job) {
 }
 
 fn show_tally(app: App) {
-  tally = app.game.tally()
-  ui.label("Tally", style: heading)
-  show_count("Reached top", tally.reached_top)
-  show_count("Turned back", tally.turned_back)
-  show_count("Soil lost", tally.soil_lost)
-}
+  tended = wording.counts(app.game.tally(), app.game.slope.gully_count())
+  untended = wording.counts(app.untended.tally(), app.untended.slope.gully_count())
+  dim = Style { dim: true }
+  ui.row(() => {
+    ui.label("Your tally", style: heading, width: :fill)
+    ui.label("no crew", style: dim)
+  })
 
-fn show_count(title: Str, count: Int) { ui.label("{title.pad_end(11)}{"{count}".pad_start(6)}") }
+  for row, (name, count) in tended {
+    ui.row(gap: 1, () => {
+      ui.label(name, width: :fill)
+      ui.label("{count}")
+      ui.label("{untended[row].1}".pad_start(5), style: dim)
+    })
+  }
+}
 
 fn show_legend(app: App) {
   lens = app.shown_lens()

@@ -83,6 +83,8 @@ pub fn Slope.wear(self, spot: Spot) -> Wear {
   }
 }
 
+pub fn Slope.gully_count(self) -> Size { grid.spots.count(spot => @wear(spot) is :gully) }
+
 // A month passes. Structures decay, and plants come back wherever there's soil and no tread: twice
 // as fast in the shelter of brush, and half as fast in an open gully.
 pub fn Slope.age(edit self, growth: Size) {

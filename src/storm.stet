@@ -45,7 +45,7 @@ fn outlet(slope: Slope, spot: Spot) -> Outlet {
 pub data Stream { water: Size, outlet: Outlet }
 
 fn highest_first(ground: Ground) -> List<Spot> {
-  List<Spot>.filled_by(spot_count, spot => spot).sorted_by(spot => -ground.height(spot))
+  grid.spots.sorted_by(spot => -ground.height(spot))
 }
 
 // Works out where a downpour would run, without changing anything.

@@ -21,8 +21,7 @@ test "a shortcut gathers water, becomes a gully and sends its soil off the map" 
   expect flow[grid.at(middle, 15)].water > 20 * flow[grid.at(3, 15)].water
 
   slope = after_rain(shortcut())
-  gullies =
-    List<Spot>.filled_by(spot_count, spot => spot).filter(spot => slope.wear(spot) is :gully)
+  gullies = grid.spots.filter(spot => slope.wear(spot) is :gully)
   expect gullies.size >= 10 and gullies.all(spot => grid.column(spot) == middle)
   expect slope.ground.lost > 100
 }

@@ -1,9 +1,10 @@
 // The layout of the screen.
 import extra/term_ui as ui
 import extra/tui { Run, Style }
-import ./app { App }
+import ./app { App, Dialog }
 import ./controls
 import ./picture
+import ./report
 import ./sidebar
 import ./wording
 
@@ -25,13 +26,14 @@ pub fn show(edit app: App) {
     controls.handle(edit app)
     margins = ((columns - screen_columns) / 2, (rows - screen_rows) / 2)
     ui.column(padding: margins, () => screen(app))
+    if app.dialog is some(dialog) { show_dialog(edit app, dialog) }
   })
 }
 
 fn screen(app: App) {
   game = app.game
   ui.row(gap: 2, () => {
-    ui.label("{game.date.month().title}, season {game.date.season()}", style: bold)
+    ui.label(wording.date(game.date), style: bold)
     ui.label(wording.forecast(game), width: :fill)
     ui.label("Switchbacks", style: dim)
   })
@@ -55,4 +57,22 @@ fn screen(app: App) {
   }
 
   ui.styled_text(hints, wraps: false)
+}
+
+fn show_dialog(edit app: App, dialog: Dialog) {
+  match dialog {
+    :season_report => {
+      ui.dialog("report", "Season {app.game.date.season() - 1} is over", :fixed(62), () => {
+        report.show_season(app)
+        offer_to_close(edit app)
+      })
+    }
+  }
+}
+
+fn offer_to_close(edit app: App) {
+  ui.label("Press Enter to go on.", style: dim, align: :right)
+  if ui.is_pressed(:enter) or ui.is_pressed(:escape) or ui.is_pressed(:char('q')) {
+    app.dialog = none
+  }
 }

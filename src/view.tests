@@ -107,3 +107,28 @@ test "the likely routes change as soon as brush is laid across a shortcut" {
   expect before.contains("runner ")
   expect player.app.lens.map(player.app.game.slope)[shortcut].mark == "##"
 }
+
+test "a crew that does nothing ends the season level with no crew" {
+  set_time_limit(120s)
+  var player = Player()
+  expect not player.press("\rf".repeat(6)).contains("is over")
+  text = player.press("\rf")
+  expect text.contains("Season 1 is over") and text.count("missed") == 3 and not text.contains("…")
+  expect player.app.game == player.app.untended
+
+  // Keys don't reach the slope behind the report, and closing it doesn't open the trail.
+  expect not player.press("d\r").contains("is over")
+  expect player.app.game == player.app.untended and player.app.game.phase is :working
+}
+
+test "the crew's work never reaches the slope with no crew, which keeps to the same month" {
+  set_time_limit(120s)
+  var player = Player(), alone = App.new(1).game
+  player.press(each("kb hhjj", "s kkkk"))
+  for _ in 0..2 {
+    player.press("\rf")
+    alone.finish_month()
+    expect player.app.untended == alone and player.app.game != alone
+    expect player.app.game.forecast == alone.forecast
+  }
+}

@@ -1,4 +1,5 @@
 // The sentences that tell the player what's going on.
+import ./calendar { Date }
 import ./crew { Refusal }
 import ./game { Game, Tally }
 import ./grid { Spot }
@@ -23,13 +24,25 @@ table storm_name(downpours: Size) -> Str {
   else  => "a cloudburst"
 }
 
+pub fn date(when: Date) -> Text { "{when.month().title}, season {when.season()}" }
+
 pub fn forecast(game: Game) -> Text {
   "{game.forecast.visitors.size} walkers, then {storm_name(game.forecast.downpours)}"
 }
 
-pub fn tally(counts: Tally) -> Text {
-  soil = counts.soil_lost.with_noun("unit", "units")
-  "{counts.reached_top} reached the top, {counts.turned_back} turned back, {soil} of soil lost."
+pub fn tally(totals: Tally) -> Text {
+  soil = totals.soil_lost.with_noun("unit", "units")
+  "{totals.reached_top} reached the top, {totals.turned_back} turned back, {soil} of soil lost."
+}
+
+// The rows of a table of results.
+pub fn counts(totals: Tally, gullies: Size) -> List<(Text, Size)> {
+  [
+    ("Reached top", totals.reached_top),
+    ("Turned back", totals.turned_back),
+    ("Soil lost", totals.soil_lost),
+    ("Gullies", gullies),
+  ]
 }
 
 pub fn news(game: Game) -> Text {

@@ -1,0 +1,101 @@
+// How the crew has done, beside the same slope with no crew.
+import colors { ColorSupport }
+import extra/term_ui as ui
+import extra/tui { Run, Style }
+import ./app { App }
+import ./calendar { Month }
+import ./game { Game, Tally }
+import ./grid { Spot }
+import ./lenses { Lens }
+import ./slope { Slope }
+import ./tiles { Tile }
+import ./wording
+
+data Outcome { tally: Tally, gullies: Size }
+
+fn last_season(game: Game) -> Outcome {
+  Outcome { tally: game.recent_tally(Month.all.size), gullies: game.slope.gully_count() }
+}
+
+table Goal | title: Str {
+  walkers  | "Nine walkers in ten reach the top"
+  soil     | "At most a quarter as much soil is lost"
+  gullies  | "At most half as many squares are gullied"
+}
+
+fn Goal.is_met(self, tended: Outcome, untended: Outcome) -> Bool {
+  match self {
+    :walkers => tended.tally.reached_top >= 9 * tended.tally.turned_back
+    :soil => tended.tally.soil_lost * 4 <= untended.tally.soil_lost
+    :gullies => tended.gullies * 2 <= untended.gullies
+  }
+}
+
+// The contents of the dialog at the end of a season.
+pub fn show_season(app: App) {
+  ui.row(gap: 2, () => {
+    show_outcome("With your crew", app.game)
+    show_outcome("With no crew", app.untended)
+  })
+
+  ui.label("")
+  for goal in Goal.all {
+    if goal.is_met(last_season(app.game), last_season(app.untended)) {
+      ui.label("★ {goal.title}: met", style: Style { color: :yellow, bold: true })
+    } else {
+      ui.label("☆ {goal.title}: missed")
+    }
+  }
+}
+
+fn show_outcome(title: Str, game: Game) {
+  outcome = last_season(game)
+  ui.column(width: :fixed(grid.columns), () => {
+    ui.label(title, style: Style { bold: true })
+    ui.canvas(height: :fixed(grid.rows / 2), (edit frame) => {
+      for y in 0..grid.rows / 2 {
+        for x in 0..grid.columns {
+          tile = half_size(game.slope, grid.at(x, y * 2), grid.at(x, y * 2 + 1))
+          frame.put(x, y, tile.mark, tile.style())
+        }
+      }
+    })
+
+    for (name, count) in wording.counts(outcome.tally, outcome.gullies) {
+      ui.label(name + "{count}".pad_start(grid.columns - name.size))
+    }
+  })
+}
+
+// Two squares in one character. Only worn ones are inked, so that the wear shows without color.
+fn half_size(slope: Slope, upper: Spot, lower: Spot) -> Tile {
+  above = tiles.land(slope, upper).paper
+  below = tiles.land(slope, lower).paper
+  match (slope.wear(upper), slope.wear(lower)) {
+    (:meadow, :meadow) => Tile { mark: " ", ink: above, paper: tiles.blend(above, below, 50) }
+    (:meadow, _) => Tile { mark: "▄", ink: below, paper: above }
+    else => Tile { mark: "▀", ink: above, paper: below }
+  }
+}
+
+// The map of wear and the tally that stay on the terminal after the game.
+pub fn farewell(app: App, palette: ColorSupport) -> Text {
+  game = app.game
+  var lines: List<Text> = ["Slope {game.seed} in {wording.date(game.date)}"]
+  squares = Lens.land.map(game.slope)
+  for row in squares.chunks(grid.columns) {
+    lines.push(tui.format_runs(row.map(tile => tile.run()), palette))
+  }
+
+  lines.push("Your crew: {wording.tally(game.tally())}")
+  lines.push("No crew:   {wording.tally(app.untended.tally())}")
+  lines.join("\n")
+}
+
+test "a goal is met exactly at its limit" {
+  untended = Outcome { tally: Tally { soil_lost: 400 }, gullies: 30 }
+  just = Outcome { tally: Tally { reached_top: 90, turned_back: 10, soil_lost: 100 }, gullies: 15 }
+  short = Outcome { tally: Tally { reached_top: 89, turned_back: 10, soil_lost: 101 }, gullies: 16 }
+  goal = each(Goal.all)
+  expect goal.is_met(just, untended) and not goal.is_met(short, untended)
+}
