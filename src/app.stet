@@ -4,7 +4,7 @@ import ./game { Game }
 import ./grid { Spot }
 import ./lenses { Lens }
 
-pub type Dialog = | season_report
+pub type Dialog = help | season_report | confirm_quit
 
 pub data App {
   game: Game,
@@ -77,4 +77,8 @@ pub fn App.finish_month(edit self) {
 // During a storm, the plain view of the land shows the water too.
 pub fn App.shown_lens(self) -> Lens {
   if @lens is :land and @game.phase is :raining(_) { :water } else { @lens }
+}
+
+pub fn App.has_begun(self) -> Bool {
+  @game.date.index > 0 or @game.phase is not :working or @game.crew.hours_worked > 0
 }

@@ -39,7 +39,10 @@ pub fn handle(edit app: App) {
     app.lens = app.lens.turned(-1)
   }
 
-  if ui.is_pressed(:char('q')) { ui.quit() }
+  if ui.is_pressed(:char('?')) { app.dialog = :help }
+  if ui.is_pressed(:char('q')) {
+    if app.has_begun() { app.dialog = :confirm_quit } else { ui.quit() }
+  }
 
   match app.game.phase {
     :working => handle_work(edit app)
@@ -64,16 +67,11 @@ fn handle_work(edit app: App) {
 
 // The keys that are worth a reminder just now, and what each does.
 pub fn hints(app: App) -> List<(Str, Str)> {
-  if app.game.phase is not :working {
-    return [("f", "finish the month"), ("Tab", "view"), ("q", "quit")]
+  for_phase: List<(Str, Str)> = if app.game.phase is :working {
+    [("←↑↓→", "move"), ("Space", "repeat"), ("u", "undo"), ("Enter", "open trail")]
+  } else {
+    [("f", "finish the month")]
   }
 
-  [
-    ("←↑↓→", "move"),
-    ("Space", "repeat"),
-    ("u", "undo"),
-    ("Tab", "view"),
-    ("Enter", "open trail"),
-    ("q", "quit"),
-  ]
+  for_phase + [("Tab", "view"), ("?", "help"), ("q", "quit")]
 }

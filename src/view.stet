@@ -1,10 +1,10 @@
 // The layout of the screen.
 import extra/term_ui as ui
 import extra/tui { Run, Style }
-import ./app { App, Dialog }
+import ./app { App }
 import ./controls
+import ./dialogs
 import ./picture
-import ./report
 import ./sidebar
 import ./wording
 
@@ -23,10 +23,12 @@ pub fn show(edit app: App) {
       return
     }
 
-    controls.handle(edit app)
+    // The month stands still while a dialog is open.
+    if app.dialog is none { controls.handle(edit app) }
+
     margins = ((columns - screen_columns) / 2, (rows - screen_rows) / 2)
     ui.column(padding: margins, () => screen(app))
-    if app.dialog is some(dialog) { show_dialog(edit app, dialog) }
+    if app.dialog is some(dialog) { dialogs.show(edit app, dialog) }
   })
 }
 
@@ -57,22 +59,4 @@ fn screen(app: App) {
   }
 
   ui.styled_text(hints, wraps: false)
-}
-
-fn show_dialog(edit app: App, dialog: Dialog) {
-  match dialog {
-    :season_report => {
-      ui.dialog("report", "Season {app.game.date.season() - 1} is over", :fixed(62), () => {
-        report.show_season(app)
-        offer_to_close(edit app)
-      })
-    }
-  }
-}
-
-fn offer_to_close(edit app: App) {
-  ui.label("Press Enter to go on.", style: dim, align: :right)
-  if ui.is_pressed(:enter) or ui.is_pressed(:escape) or ui.is_pressed(:char('q')) {
-    app.dialog = none
-  }
 }

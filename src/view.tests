@@ -132,3 +132,40 @@ test "the crew's work never reaches the slope with no crew, which keeps to the s
     expect player.app.game.forecast == alone.forecast
   }
 }
+
+test "the help fits on the screen, and holds up the month while it's open" {
+  var player = Player()
+  text = player.press("\r?")
+  expect text.contains("Boots kill plants")
+    and text.contains("Press Enter")
+    and not text.contains("…")
+
+  paused = player.app.game
+  player.session.advance(10s)
+  expect not player.press("f\r").contains("Boots kill plants")
+  expect player.app.game == paused
+}
+
+test "q asks first if there's anything to lose" {
+  var player = Player()
+  expect player.press("{each("d", "\r", "\rf")}q").contains("Leave the slope?")
+  expect not player.press("n").contains("Leave the slope?") and not player.session.has_quit()
+  player.press("qy")
+  expect player.session.has_quit()
+}
+
+type Choices = List<u8> where it.size <= 60
+
+test "whatever keys are pressed, the two slopes keep to one month" (choices: Choices) {
+  set_time_limit(120s)
+  var player = Player()
+  player.press("")
+  for choice in choices {
+    events = player.session.active_events()
+    player.session.send_event(events[choice % events.size])
+    player.press("")
+    if player.session.has_quit() { return }
+    expect player.app.game.date == player.app.untended.date
+    expect player.app.game.phase is :working or player.app.undo_stack.is_empty()
+  }
+}

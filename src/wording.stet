@@ -48,7 +48,7 @@ pub fn counts(totals: Tally, gullies: Size) -> List<(Text, Size)> {
 pub fn news(game: Game) -> Text {
   match game.phase {
     :working if game.date.index == 0 =>
-      "The old trail has no drains, and its bends invite shortcuts."
+      "The old trail has no drains, and its bends invite shortcuts. Press ? for help."
     :working => "Last month: {tally(game.recent_tally(1))}"
     :walking =>
       "{game.crowd.climbing.size} on the way up, {game.crowd.descending.size} on the way down."

@@ -1,6 +1,4 @@
-// Types into the built program, PROGRAM, on a terminal of its own, and checks what it draws.
-//
-// Keep this to starting, a key or two and quitting. Test whole screens with a ui.Session.
+// Plays a season in the built program, PROGRAM, on a terminal of its own, and checks what it draws.
 import exec
 import net
 import settings
@@ -29,7 +27,14 @@ fn main() {
   terminal = Exec.stream(child, :input) else panic("it has no terminal")
   var screen = tui.Pane.new(80, 24, 0)
   wait_for(terminal, edit screen, "trailhead")
-  terminal.add("q".bytes)
+  terminal.add("d".bytes)
+  wait_for(terminal, edit screen, "29 h left")
+  terminal.add("\r".bytes)
+  wait_for(terminal, edit screen, "h↑")
+  terminal.add("f{"\rf".repeat(6)}".bytes)
+  wait_for(terminal, edit screen, "Season 1 is over")
+  terminal.add("\rqy".bytes)
+  wait_for(terminal, edit screen, "No crew: ")
 
   // Read to the end, since it can't end while the terminal's buffer is full.
   while tasks.limit_waits(10s, () => terminal.next()) is not none {}

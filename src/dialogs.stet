@@ -1,0 +1,76 @@
+// The boxes that open over the map.
+import extra/term_ui as ui
+import extra/tui { Run, Style }
+import ./app { App, Dialog }
+import ./controls
+import ./report
+import ./slope { Structure }
+import ./tiles
+
+pub fn show(edit app: App, dialog: Dialog) {
+  match dialog {
+    :help => ui.dialog("help", "Switchbacks and Shortcuts", :fixed(76), () => {
+      show_help()
+      offer_to_close(edit app)
+    })
+    :season_report => {
+      ui.dialog("report", "Season {app.game.date.season() - 1} is over", :fixed(62), () => {
+        report.show_season(app)
+        offer_to_close(edit app)
+      })
+    }
+    :confirm_quit => ui.dialog("quit", "Leave the slope?", () => {
+      ui.label("The game isn't saved.")
+      if ui.is_pressed(:char('y'), help: "quit") or ui.is_pressed(:char('q')) { ui.quit() }
+      if ui.is_pressed(:char('n'), help: "stay") or ui.is_pressed(:escape) { app.dialog = none }
+      ui.key_help()
+    })
+  }
+}
+
+fn offer_to_close(edit app: App) {
+  ui.label("Press Enter to go on.", style: Style { dim: true }, align: :right)
+  if ui.is_pressed(:enter) or ui.is_pressed(:escape) or ui.is_pressed(:char('q')) {
+    app.dialog = none
+  }
+}
+
+const story = """
+  Walkers climb from P to ★ by whatever way suits them, and turn back if
+  it's too hard. Boots kill plants, bare ground sheds rain, rain digs
+  gullies, and gullies drive walkers onto fresh ground. Get people to the
+  top, and keep the soil on the mountain.
+  """
+
+table advice(structure: Structure) -> Str {
+  :trail => "Smooth. Lay it across the slope, in zigzags, to be gentle."
+  :steps => "Ease a steep climb and hold the soil, but shed the rain."
+  :drain => "A piece of trail that soaks up water and turns it aside."
+  :brush => "Deters walkers, catches soil and shelters new plants."
+}
+
+const keys = """
+  Everything wears out. Build it again to mend it, or press x to clear it.
+
+  Arrows, hjkl  Move. 7, 9, 1 and 3 go diagonally, as on a number pad.
+  Space         Start or stop repeating the last job as you move.
+  u             Take back one of this month's jobs.
+  Tab           See the routes, the water, the footfalls or the soil.
+  Enter         Open the trail for the month. Unused hours are lost.
+  f             Skip to the end of the month.
+  """
+
+fn show_help() {
+  ui.text(story)
+  ui.label("")
+  for (key, job) in controls.job_keys {
+    :build(structure) = job else continue
+    ui.styled_text([
+      Run { text: "{key} ", style: Style { bold: true } },
+      tiles.of_structure(structure).run(),
+      Run { text: " {structure.name}    {advice(structure)}" },
+    ])
+  }
+
+  ui.text(keys)
+}
