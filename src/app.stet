@@ -1,4 +1,5 @@
 // The state of the interface, and what the player can do to it.
+import colors { ColorSupport }
 import ./crew { Job, Refusal }
 import ./game { Game }
 import ./grid { Spot }
@@ -13,6 +14,7 @@ pub data App {
   dialog: Dialog? = none,
   cursor: Spot,
   lens: Lens = :land,
+  palette: ColorSupport = :true_color,
   // The last job that was asked for. While `is_repeating`, it's done wherever the cursor goes.
   job: Job = :build(:trail),
   is_repeating: Bool = false,

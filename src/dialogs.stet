@@ -10,7 +10,7 @@ import ./tiles
 pub fn show(edit app: App, dialog: Dialog) {
   match dialog {
     :help => ui.dialog("help", "Switchbacks and Shortcuts", :fixed(76), () => {
-      show_help()
+      show_help(app)
       offer_to_close(edit app)
     })
     :season_report => {
@@ -60,14 +60,14 @@ const keys = """
   f             Skip to the end of the month.
   """
 
-fn show_help() {
+fn show_help(app: App) {
   ui.text(story)
   ui.label("")
   for (key, job) in controls.job_keys {
     :build(structure) = job else continue
     ui.styled_text([
       Run { text: "{key} ", style: Style { bold: true } },
-      tiles.of_structure(structure).run(),
+      tiles.of_structure(structure).run(app.palette),
       Run { text: " {structure.name}    {advice(structure)}" },
     ])
   }

@@ -41,11 +41,12 @@ fn run_on_screen(edit app: App) -> ui.Ending {
 fn main() -> u8 {
   options = cli.read<Options>("switchbacks") catch e { return cli.report(e) }
   var app = App.new(options.seed else Random.below(random_seeds))
+  app.palette = terminal.palette(:output)
   ending = run_on_screen(edit app) catch e {
     return io.report(1, "switchbacks: can't use the terminal: {e}")
   }
 
-  Console.print(report.farewell(app, terminal.palette(:output)))
+  Console.print(report.farewell(app))
   match ending {
     :quit => 0
     :interrupted => 130  // as a shell reports Ctrl-C

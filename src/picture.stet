@@ -1,6 +1,7 @@
 // Draws the map, with the walkers or the rain that are on it.
 import splitmix
 import extra/term_ui as ui
+import extra/tui { Style }
 import ./app { App }
 import ./grid { spot_count }
 import ./storm
@@ -21,7 +22,9 @@ pub fn show(app: App) {
     add_walkers(edit squares, app.game.crowd)
     squares[app.cursor] = if app.is_repeating { tiles.repeating_cursor } else { tiles.cursor }
     for spot, tile in squares {
-      frame.put(grid.column(spot) * 2, grid.row(spot), tile.mark, tile.style())
+      // The cursor is drawn in reverse, which shows even with no color.
+      style = Style { ..tile.style(app.palette), reverse: spot == app.cursor }
+      frame.put(grid.column(spot) * 2, grid.row(spot), tile.mark, style)
     }
   })
 }

@@ -34,8 +34,8 @@ fn Goal.is_met(self, tended: Outcome, untended: Outcome) -> Bool {
 // The contents of the dialog at the end of a season.
 pub fn show_season(app: App) {
   ui.row(gap: 2, () => {
-    show_outcome("With your crew", app.game)
-    show_outcome("With no crew", app.untended)
+    show_outcome("With your crew", app.game, app.palette)
+    show_outcome("With no crew", app.untended, app.palette)
   })
 
   ui.label("")
@@ -48,7 +48,7 @@ pub fn show_season(app: App) {
   }
 }
 
-fn show_outcome(title: Str, game: Game) {
+fn show_outcome(title: Str, game: Game, palette: ColorSupport) {
   outcome = last_season(game)
   ui.column(width: :fixed(grid.columns), () => {
     ui.label(title, style: Style { bold: true })
@@ -56,7 +56,7 @@ fn show_outcome(title: Str, game: Game) {
       for y in 0..grid.rows / 2 {
         for x in 0..grid.columns {
           tile = half_size(game.slope, grid.at(x, y * 2), grid.at(x, y * 2 + 1))
-          frame.put(x, y, tile.mark, tile.style())
+          frame.put(x, y, tile.mark, tile.style(palette))
         }
       }
     })
@@ -79,12 +79,12 @@ fn half_size(slope: Slope, upper: Spot, lower: Spot) -> Tile {
 }
 
 // The map of wear and the tally that stay on the terminal after the game.
-pub fn farewell(app: App, palette: ColorSupport) -> Text {
+pub fn farewell(app: App) -> Text {
   game = app.game
   var lines: List<Text> = ["Slope {game.seed} in {wording.date(game.date)}"]
   squares = Lens.land.map(game.slope)
   for row in squares.chunks(grid.columns) {
-    lines.push(tui.format_runs(row.map(tile => tile.run()), palette))
+    lines.push(tui.format_runs(row.map(tile => tile.run(app.palette)), app.palette))
   }
 
   lines.push("Your crew: {wording.tally(game.tally())}")

@@ -39,7 +39,7 @@ fn show_time(crew: Crew) {
 fn show_job(app: App, key: Char, job: Job) {
   (sample, name, usual_hours) = match job {
     :build(structure) => {
-      (tiles.of_structure(structure).run(), structure.name, hours_to_build(structure))
+      (tiles.of_structure(structure).run(app.palette), structure.name, hours_to_build(structure))
     }
     :clear => (Run { text: "  " }, "clear", hours_to_clear)
   }
@@ -84,6 +84,6 @@ fn show_legend(app: App) {
 
   ui.label(lens.title, style: heading)
   for entry in entries {
-    ui.styled_text([entry.sample.run(), Run { text: " {entry.meaning}" }], wraps: false)
+    ui.styled_text([entry.sample.run(app.palette), Run { text: " {entry.meaning}" }], wraps: false)
   }
 }

@@ -1,4 +1,5 @@
 // How each square of the map looks. Each state has its own mark, so the map reads without color.
+import colors { ColorSupport }
 import extra/tui { Color, Run, Style }
 import ./grid { Spot }
 import ./slope { Percent, Slope, Structure, Wear }
@@ -11,11 +12,39 @@ pub type Rgb = Int where 0 <= it <= 0xffffff
 // A square is two columns of the terminal wide, and so is a `mark`.
 pub data Tile { mark: Text, ink: Rgb, paper: Rgb }
 
-pub fn color(rgb: Rgb) -> Color { :rgb(u8(rgb >> 16), u8((rgb >> 8) & 255), u8(rgb & 255)) }
+fn channels(rgb: Rgb) -> (Int, Int, Int) { (rgb >> 16, (rgb >> 8) & 255, rgb & 255) }
 
-pub fn Tile.style(self) -> Style { Style { color: color(@ink), background: color(@paper) } }
+fn brightness(rgb: Rgb) -> Int {
+  (red, green, blue) = channels(rgb)
+  red + green + blue
+}
 
-pub fn Tile.run(self) -> Run { Run { text: @mark, style: @style() } }
+fn cube_level(channel: Int) -> Int { [48, 115, 155, 195, 235].count(least => channel >= least) }
+
+// Of 256 colors, the nearest to a dull green or brown is often a gray. So this keeps to the color
+// cube, leaves out a weak blue, and doesn't let a green round to olive.
+fn color(rgb: Rgb, palette: ColorSupport) -> Color {
+  (red, green, blue) = channels(rgb)
+  if palette is not :ansi256 { return :rgb(u8(red), u8(green), u8(blue)) }
+
+  green_level = cube_level(green)
+  is_green = green_level > 0 and green > red + 15
+  red_level = if is_green { min(cube_level(red), green_level - 1) } else { cube_level(red) }
+  blue_level = if blue < 115 { 0 } else { cube_level(blue) }
+  :numbered(u8(16 + 36 * red_level + 6 * green_level + blue_level))
+}
+
+pub fn Tile.style(self, palette: ColorSupport) -> Style {
+  // With 16 colors, the ink and the paper may come out the same, so only one is used.
+  if palette is :ansi16 {
+    brighter = if brightness(@ink) > brightness(@paper) { @ink } else { @paper }
+    return Style { color: color(brighter, palette) }
+  }
+
+  Style { color: color(@ink, palette), background: color(@paper, palette) }
+}
+
+pub fn Tile.run(self, palette: ColorSupport) -> Run { Run { text: @mark, style: @style(palette) } }
 
 pub fn Tile.dimmed(self) -> Tile {
   Tile { mark: @mark, ink: blend(@ink, night, 40), paper: blend(@paper, night, 45) }
@@ -41,10 +70,10 @@ const scar = 0x3c150d
 
 pub const trailhead = Tile { mark: "P ", ink: 0xffffff, paper: 0x2456b0 }
 pub const viewpoint = Tile { mark: "★ ", ink: 0x402800, paper: 0xffd23e }
-pub const cursor = Tile { mark: "[]", ink: 0x000000, paper: 0xffffff }
-pub const repeating_cursor = Tile { mark: "<>", ink: 0x000000, paper: 0xffa030 }
+pub const cursor = Tile { mark: "[]", ink: 0xffffff, paper: 0x000000 }
+pub const repeating_cursor = Tile { mark: "<>", ink: 0xffa030, paper: 0x000000 }
 pub const raindrop = Tile { mark: "¦ ", ink: 0xd8ecff, paper: grass }
-pub const pine = Tile { mark: "◢◣", ink: 0x123d24, paper: grass }
+pub const pine = Tile { mark: "◢◣", ink: 0x0e2f1c, paper: grass }
 pub const boulder = Tile { mark: "▟▙", ink: 0xa4a8a6, paper: grass }
 
 pub table of_structure(structure: Structure) -> Tile {
@@ -157,4 +186,9 @@ test blend {
   0x000000, 0xff8040, 50  => 0x7f4020
   0x102030, 0xffffff, -5  => 0x102030
   0x102030, 0xffffff, 140 => 0xffffff
+}
+
+test "with fewer colors, shaded grass stays green and a pine stays in sight" {
+  expect color(blend(grass, night, each(15, 30)), :ansi256) == :numbered(22)
+  expect pine.style(:ansi16).background == :usual
 }
