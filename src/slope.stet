@@ -11,7 +11,7 @@ pub type Obstacle = pine | boulder
 pub table Structure | is_tread: Bool | armor: Percent | monthly_decay: Size {
   trail             | true           | 70             | 1
   steps             | true           | 95             | 1
-  drain             | true           | 90             | 3
+  drain             | true           | 90             | 5
   brush             | false          | 80             | 5
 }
 

@@ -18,7 +18,7 @@ claim every fewer: Percent {
 
 // The percentage of the water from above that soaks in, and doesn't run on.
 fn soaking(plot: Plot) -> Int {
-  if plot.work is some(work) and work.structure is :drain { return 30 + work.condition * 6 / 10 }
+  if plot.work is some(work) and work.structure is :drain { return 5 + work.condition / 2 }
   2 + plot.plants * 38 / 100
 }
 
