@@ -57,12 +57,28 @@ pub fn Crew.new(workdays: Size) -> Crew { Crew { workdays } }
 
 pub fn Crew.hours_left(self) -> Size { @workdays * hours_per_workday - @hours_worked }
 
+spec fn is_open_ground(slope: Slope, spot: Spot) -> Bool {
+  slope.plots[spot].obstacle is none
+    and slope.plots[spot].work is none
+    and slope.ground.gain(spot) >= 0
+    and spot != slope.trailhead
+    and spot != slope.viewpoint
+}
+
 pub fn Crew.work(edit self, edit slope: Slope, spot: Spot, job: Job) {
   // A job that's refused costs nothing and changes nothing.
   claim if fails { self == old self and slope == old slope }
 
-  // A job that's done takes time, and leaves what was asked for.
-  claim if succeeds { @hours_worked > old @hours_worked }
+  // With a workday in hand, anything can be built on open ground.
+  claim if job is :build(_) and is_open_ground(old slope, spot) and (old self).hours_left() >= 8 {
+    succeeds
+  }
+
+  // A job that's done takes the time that was quoted, and leaves what was asked for.
+  claim if succeeds {
+    @hours_worked == old @hours_worked + hours_for(old slope, spot, job)
+  }
+
   claim if succeeds {
     match job {
       :build(structure) => slope.plots[spot].work == Work { structure, condition: 100 }

@@ -4,7 +4,6 @@ import extra/term_ui as ui
 import extra/tui { Style }
 import ./app { App }
 import ./grid { spot_count }
-import ./storm
 import ./tiles { Tile }
 import ./walkers { Crowd }
 
