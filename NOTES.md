@@ -1,7 +1,7 @@
 # Notes
 
 ## Open questions
-- SPEC.md gives the game no end and no way to win. For now it goes on for as many seasons as the player likes, and the tally is set beside that of the same slope with no crew.
+- SPEC.md gives the game no end and no way to win. For now it goes on for as many seasons as the player likes, and each season is judged by three goals, which are below.
 - SPEC.md doesn't ask for saved games, so there are none, and the program touches no files.
 
 ## Rules that must always hold
@@ -12,3 +12,17 @@
 5. **The crew can't work more hours than the month has,** and a job that's refused costs nothing and changes nothing.
 6. **Shortcuts become channels.** Boots kill plants, bare ground sheds more water than green ground, and a gully drives walkers onto fresh ground.
 7. **The same seed and the same work give the same result,** whether a month is watched or skipped.
+
+## Other rules
+- A unit of soil is a layer 1 cm deep on one 3 m square. Soil leaves only by the bottom edge, and a gully stops at bedrock.
+- The crew never carries soil, so only silt from above can fill a gully. Brush catches it.
+- A square is a gully once it's 8 cm below where it began, even under a trail or new plants. Walkers mind it from that depth on.
+- A walker chooses the whole way up on setting out, and the whole way down on turning around. Steepness counts for less going down, so more corners are cut then.
+- Nothing is impassable. Brush, pines and boulders are just very rough, and brush that's walked on is soon flattened.
+- A workday is 8 hours, and a month has two to four. Unused hours are lost.
+- Mending takes half as long as building, rounded up. Trail, steps and drains take an hour more for each 15 cm of gully. Building replaces whatever was built there.
+- Nothing can be built on a pine or a boulder, and brush can't be laid on the trailhead or the viewpoint.
+- Structures decay with time, boots and scouring, and drains silt up. One is flagged with `!` below 35%, and is gone at 0.
+- Each month has one storm, after its walkers have left. Nothing happens in winter. Crowds grow each season, until they've doubled in the sixth.
+- A season's goals are that nine walkers in ten reach the top, that at most a quarter as much soil is lost as with no crew (50 units are always allowed), and that at most half as many squares are gullies.
+- The month stands still while a dialog is open or the terminal is too small.
