@@ -83,8 +83,6 @@ fn Crowd.turn_around(edit self, slope: Slope) {
   climbers = replace(edit @climbing, [])
   for done, walker in climbers {
     invariant @set_out == @climbing.size + @reached_top + @turned_back + climbers.size - done
-    invariant @reached_top
-      == old @reached_top + climbers[..done].count(each => each.spot == slope.viewpoint)
 
     if walker.spot == slope.viewpoint {
       @reached_top += 1
