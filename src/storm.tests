@@ -51,12 +51,29 @@ test "brush in a channel catches the soil from above" {
   expect after_rain(slope).ground.gain(dam) > 0 and after_rain(shortcut()).ground.gain(dam) < 0
 }
 
+// Raises the rest of the ground by three meters.
+fn with_hollows(ground: Ground, hollows: [Spot]) -> Ground {
+  var layers = ground.layers
+  for spot in grid.spots.filter(each => not hollows.has(each)) { layers[spot].bedrock += 300 }
+  Ground.new(layers)
+}
+
+test "water stops in a hollow, and leaves its soil there" {
+  var slope = shortcut()
+  hollow = grid.at(middle, 10)
+  slope.ground = with_hollows(slope.ground, [hollow])
+  expect downpour(edit slope)[hollow].outlet is :puddle
+  expect slope.ground.gain(hollow) > 0
+}
+
 test "soil only ends up downstream of where it was, and all of it is accounted for" (
   seed: Int,
   stripped_columns: List<u8>,
   built: List<(Spot, Structure)>,
+  hollows: List<Spot>,
 ) {
   var slope = terrain.generate(seed)
+  slope.ground = with_hollows(slope.ground, hollows)
   for x in stripped_columns {
     for y in 0..grid.rows { slope.plots[grid.at(x % grid.columns, y)].plants = 0 }
   }
