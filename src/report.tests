@@ -1,3 +1,4 @@
+import ./player { Player }
 import ./routes { Survey }
 import ./slope { Structure }
 import ./storm
@@ -43,6 +44,101 @@ fn tend(edit game: Game) {
   slope = game.slope
   for stride in Survey(slope).cheapest_route(Kind.runner.costs, slope.trailhead, slope.viewpoint) {
     if slope.plots[stride.to].work is none { build_if_possible(edit game, stride.to, :steps) }
+  }
+}
+
+// What the screen ought to show. This is counted afresh, without the game's tallies.
+data Figures { top: Int, back: Int, soil: Int, gullies: Int }
+
+fn figures_between(earlier: Game, now: Game) -> Figures {
+  ground = now.slope.ground
+  Figures {
+    top: now.crowd.reached_top - earlier.crowd.reached_top,
+    back: now.crowd.turned_back - earlier.crowd.turned_back,
+    soil: grid.spots.sum(spot => earlier.slope.ground.soil(spot) - ground.soil(spot)),
+    gullies: grid.spots.count(spot => ground.original[spot].soil - ground.soil(spot) >= 8),
+  }
+}
+
+fn Figures.rows(self) -> List<(Text, Text)> {
+  [
+    ("Reached top", "{@top}"),
+    ("Turned back", "{@back}"),
+    ("Soil lost", "{@soil}"),
+    ("Gullies", "{@gullies}"),
+  ]
+}
+
+fn Figures.sentence(self) -> Text {
+  units = if @soil == 1 { "unit" } else { "units" }
+  "{@top} reached the top, {@back} turned back, {@soil.with_commas()} {units} of soil lost."
+}
+
+// Says whether the screen has these whole words in a row, however they're spaced.
+fn shows(screen: Str, words: Str) -> Bool {
+  " {screen.words().list().join(" ")} ".contains(" {words} ")
+}
+
+fn expect_totals(edit player: Player) {
+  screen = player.press("")
+  ours = figures_between(Game(1), player.app.game)
+  theirs = figures_between(Game(1), player.app.untended)
+  for row, (name, count) in ours.rows() {
+    expect shows(screen, "{name} {count} {theirs.rows()[row].1}")
+  }
+
+  expect farewell(player.app)
+    .ends_with("\nYour crew: {ours.sentence()}\nNo crew:   {theirs.sentence()}")
+}
+
+// Plays a month, and looks at the screen in each of its phases.
+fn play_and_read_month(edit player: Player) {
+  tend(edit player.app.game)
+  start = player.app.game
+  opening = player.press("\r")
+  while player.app.game.crowd.descending.size < 3 { player.app.advance() }
+  crowd = player.app.game.crowd
+  expect shows(
+    player.press(""),
+    "{crowd.climbing.size} on the way up, {crowd.descending.size} on the way down.",
+  )
+
+  expect_totals(edit player)
+  while player.app.game.phase is not :raining(1) { player.app.advance() }
+  expect_totals(edit player)
+
+  screen = player.press("f")
+  month = figures_between(start, player.app.game)
+  expect shows(opening, "{month.top + month.back} walkers,")
+  if start.date.month() is not :october { expect shows(screen, "Last month: {month.sentence()}") }
+}
+
+fn verdict(is_met: Bool) -> Str {
+  if is_met { "met" } else { "missed" }
+}
+
+test "the sidebar, the news, the season's report and the farewell show what happened" {
+  set_time_limit(120s)
+  var player = Player()
+  for season in 1..=2 {
+    april = player.app
+    for _ in 0..7 { play_and_read_month(edit player) }
+
+    screen = player.press("")
+    ours = figures_between(april.game, player.app.game)
+    theirs = figures_between(april.untended, player.app.untended)
+    expect shows(screen, "Season {season} is over") and shows(screen, "With your crew With no crew")
+    for row, (name, count) in ours.rows() {
+      expect shows(screen, "{name} {count} {name} {theirs.rows()[row].1}")
+      expect count != theirs.rows()[row].1  // Otherwise the columns could be swapped unseen.
+    }
+
+    expect shows(screen, "the top: {verdict(ours.top * 10 >= (ours.top + ours.back) * 9)}")
+    expect shows(screen, "is lost: {verdict(ours.soil * 4 <= theirs.soil or ours.soil <= 50)}")
+    expect shows(screen, "are gullied: {verdict(ours.gullies * 2 <= theirs.gullies)}")
+
+    player.press("\r")
+    expect_totals(edit player)
   }
 }
 

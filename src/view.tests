@@ -1,20 +1,7 @@
-// A Session runs the view with no terminal.
-
 import ./grid
+import ./player { Player }
 
 const up = "\x1b[A"
-
-type Player { app: App, session: ui.Session }
-
-fn Player.new() -> Player {
-  Player { app: App.new(1), session: ui.Session.new((80, 24)) }
-}
-
-// Types the keys, and returns the text on the screen.
-fn Player.press(edit self, keys: Str) -> ignorable Text {
-  @session.send_keys(keys)
-  @session.render((edit provider) => with ui.View = edit provider { show(edit @app) }).text()
-}
 
 test "the first screen has the trail and the view, with the cursor at the trailhead" {
   var player = Player()

@@ -1,0 +1,16 @@
+// Plays the game with no terminal, for the tests of the interface.
+import extra/term_ui as ui
+import ./app { App }
+import ./view
+
+pub data Player { app: App, session: ui.Session }
+
+pub fn Player.new() -> Player {
+  Player { app: App.new(1), session: ui.Session.new((80, 24)) }
+}
+
+// Types the keys, and returns the text on the screen.
+pub fn Player.press(edit self, keys: Str) -> ignorable Text {
+  @session.send_keys(keys)
+  @session.render((edit provider) => with ui.View = edit provider { view.show(edit @app) }).text()
+}
