@@ -39,11 +39,39 @@ pub fn are_neighbors(a: Spot, b: Spot) -> Bool {
 
 const directions = [(0, 1), (-1, 1), (1, 1), (-1, 0), (1, 0), (0, -1), (-1, -1), (1, -1)]
 
-const neighbor_lists: List<List<Spot>> = List.filled_by(spot_count, spot => {
-  directions.filter_map(((right, down)) => offset(spot, right, down))
-})
+fn find_neighbors(spot: Spot) -> List<Spot> {
+  claim every other: Spot { result.has(other) == are_neighbors(spot, other) }
 
-pub fn neighbors(spot: Spot) -> [Spot] { neighbor_lists[spot] }
+  var found = List<Spot>()
+  for done, (right, down) in directions {
+    invariant every other: Spot {
+      found.has(other)
+        == directions[..done].has((column(other) - column(spot), row(other) - row(spot)))
+    }
+
+    if offset(spot, right, down) is some(next) { found.push(next) }
+  }
+
+  found
+}
+
+// The table is too large for the prover to go through, so its type says what it holds.
+type NeighborTable { lists: List<List<Spot>> } where lists.size == spot_count
+  claim every spot in 0..spot_count {
+    every other: Spot { @lists[spot].has(other) == are_neighbors(spot, other) }
+  }
+
+fn NeighborTable.new() -> NeighborTable {
+  NeighborTable { lists: List.filled_by(spot_count, spot => find_neighbors(spot)) }
+}
+
+const neighbor_table: NeighborTable = NeighborTable()
+
+pub fn neighbors(spot: Spot) -> [Spot] {
+  claim every other: Spot { result.has(other) == are_neighbors(spot, other) }
+
+  neighbor_table.lists[spot]
+}
 
 pub fn is_diagonal(from: Spot, to: Spot) -> Bool {
   column(from) != column(to) and row(from) != row(to)

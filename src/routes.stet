@@ -1,6 +1,7 @@
 // How walkers weigh the ground, and the routes that they choose. Nobody is drawn to a trail because
 // it's marked, but only because it's smoother or gentler than the ground beside it.
-import graph
+part proofs/routes
+
 import ./grid { Spot, spot_count }
 import ./slope { Plot, Slope, gully_threshold }
 
@@ -42,7 +43,7 @@ fn roughness(slope: Slope, spot: Spot) -> Int {
   natural + obstruction(plot)
 }
 
-data Footing { height: Int, roughness: Int, obstruction: Int, has_steps: Bool }
+data Footing { height: Int, roughness: Size, obstruction: Size, has_steps: Bool }
 
 // What a walker sees of each spot at one moment.
 pub type Survey { footings: List<Footing> } where footings.size == spot_count
@@ -68,8 +69,26 @@ fn Survey.squeeze(self, from: Spot, to: Spot) -> Int {
   )
 }
 
+// What a stride costs a walker: its distance, steepness and roughness, each by their own weight.
+spec fn Survey.price(self, costs: Costs, from: Spot, to: Spot) -> Int {
+  opaque
+
+  claim result >= 0
+
+  (start, end) = (@footings[from], @footings[to])
+  grade = (end.height - start.height) * 100 / grid.length(from, to)
+  felt = if grade < 0 { grade * grade * 2 / 3 } else { grade * grade }
+  rate = costs.distance * 100
+    + costs.steepness * (if end.has_steps { felt / 2 } else { felt })
+    + costs.roughness * (end.roughness + @squeeze(from, to)) * 10
+
+  grid.length(from, to) * rate / 10_000
+}
+
 // The effort of a stride to a neighbor. Steepness counts by its square, or no zigzag would pay.
 pub fn Survey.effort(self, costs: Costs, from: Spot, to: Spot) -> Size {
+  claim result == @price(costs, from, to)
+
   length = grid.length(from, to)
   grade = (@footings[to].height - @footings[from].height) * 100 / length
   var steepness = grade * grade
@@ -83,19 +102,101 @@ pub fn Survey.effort(self, costs: Costs, from: Spot, to: Spot) -> Size {
 
 pub data Stride { to: Spot, effort: Size }
 
+// Says that the strides join the two spots with no jumps, and that each has this walker's effort.
+pub spec fn Survey.is_route(self, costs: Costs, from: Spot, to: Spot, strides: [Stride]) -> Bool {
+  first = strides.first() else return from == to
+  grid.are_neighbors(from, first.to)
+    and first.effort == @price(costs, from, first.to)
+    and @is_route(costs, first.to, to, strides[1..])
+}
+
+spec fn total_effort(strides: [Stride]) -> Int { strides.sum(stride => stride.effort) }
+
+pub spec fn Survey.is_cheapest(
+  self,
+  costs: Costs,
+  from: Spot,
+  to: Spot,
+  strides: [Stride],
+) -> Bool {
+  @is_route(costs, from, to, strides) and every other: List<Stride> {
+    if @is_route(costs, from, to, other) { total_effort(strides) <= total_effort(other) }
+  }
+}
+
 // Returns the strides that take the least effort in all. Nothing is impassable, so there always is
 // a way.
 pub fn Survey.cheapest_route(self, costs: Costs, from: Spot, to: Spot) -> List<Stride> {
-  var search = graph.Search.new(spot_count)
-  search.start([graph.Step { to: from, cost: 0 }])
-  while search.next() is some((spot, _)) and spot != to {
-    for next in grid.neighbors(spot) {
-      _ = search.relax(graph.Step { to: next, cost: u32(@effort(costs, spot, next)) })
-    }
+  claim @is_cheapest(costs, from, to, result)
+
+  (least, previous) = @search(costs, from, to)
+  var route = List<Stride>(), here = to
+  while here != from {
+    invariant @is_route(costs, here, to, route)
+    invariant least[here] + total_effort(route) <= least[to], least[here] < unreached
+
+    spec rest = route
+    route.insert(0, Stride { to: here, effort: @effort(costs, previous[here], here) })
+    prove route[1..] == rest
+    here = previous[here]
   }
 
-  path = search.paths.path(to) else panic("every spot can be reached")
-  List.filled_by(path.nodes.size - 1, i => {
-    Stride { to: path.nodes[i + 1], effort: @effort(costs, path.nodes[i], path.nodes[i + 1]) }
-  })
+  prove every other: List<Stride> {
+    if @is_route(costs, from, to, other) { least[to] <= total_effort(other) }
+  } by {
+    no_route_is_cheaper(self, costs, least, from, to, other)
+  }
+
+  route
 }
+
+// For each spot, the least effort that's known to reach it, and the spot before it on that way.
+type Efforts = [Int; spot_count]
+type Previous = [Spot; spot_count]
+
+const unreached = Int.max_value()
+
+// Dijkstra's search, as far as `to`. It's written out because the claims of graph.Search don't say
+// that it finds the least costs.
+fn Survey.search(self, costs: Costs, from: Spot, to: Spot) -> (Efforts, Previous) {
+  claim result.0[from] == 0, result.0[to] < unreached
+  claim @leads_back(costs, from, result.0, result.1)
+  claim @is_explored_below(costs, result.0, result.0[to])
+
+  var least: Efforts = [unreached; spot_count], previous: Previous = [from; spot_count]
+  var queue = Heap<(Size, Spot)>()
+  least[from] = 0
+  queue.push((0, from), is_nearer)
+  loop {
+    invariant least[from] == 0, is_heap(queue.items(), is_nearer)
+    invariant @leads_back(costs, from, least, previous)
+    invariant every each in 0..spot_count {
+      @is_explored(costs, least, each) or is_queued(queue.items(), least, each)
+    }
+
+    (so_far, spot) = queue.pop(is_nearer) else panic("every spot can be reached")
+    if so_far != least[spot] { continue }  // A cheaper way here was found after this was queued.
+    if spot == to { return (least, previous) }
+
+    for done, next in grid.neighbors(spot) {
+      invariant least[from] == 0, least[spot] == so_far, is_heap(queue.items(), is_nearer)
+      invariant @leads_back(costs, from, least, previous)
+      invariant every each in 0..spot_count {
+        each == spot or @is_explored(costs, least, each) or is_queued(queue.items(), least, each)
+      }
+
+      invariant every each in grid.neighbors(spot)[..done] {
+        least[each] <= so_far + @price(costs, spot, each)
+      }
+
+      total = so_far + @effort(costs, spot, next)
+      if total < least[next] {
+        least[next] = total
+        previous[next] = spot
+        queue.push((total, next), is_nearer)
+      }
+    }
+  }
+}
+
+fn is_nearer(a: (Size, Spot), b: (Size, Spot)) -> Bool { a < b }
