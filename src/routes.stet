@@ -100,6 +100,24 @@ pub fn Survey.effort(self, costs: Costs, from: Spot, to: Spot) -> Size {
   length * rate / 10_000
 }
 
+// Steepness counts for less going down. Rounding can hide that on a drop of less than a meter.
+pub proof fn going_down_is_easier(
+  survey: Survey,
+  costs: Costs,
+  upper: Spot,
+  lower: Spot,
+  drop: Size,
+) {
+  require survey.footings[upper].height == survey.footings[lower].height + drop
+  require survey.footings[upper].roughness == survey.footings[lower].roughness
+  require survey.footings[upper].has_steps == survey.footings[lower].has_steps
+
+  claim survey.price(costs, upper, lower) <= survey.price(costs, lower, upper)
+  claim if drop >= 100 {
+    survey.price(costs, upper, lower) < survey.price(costs, lower, upper)
+  }
+}
+
 pub data Stride { to: Spot, effort: Size }
 
 // Says that the strides join the two spots with no jumps, and that each has this walker's effort.

@@ -1,5 +1,5 @@
 import ./helpers { meadow, middle, place }
-import ./slope { Structure }
+import ./slope { Structure, Work }
 import ./terrain
 
 const hasty = Costs { distance: 200, steepness: 10, roughness: 30 }
@@ -97,4 +97,66 @@ test "steps make a steep trail easier" {
   without_steps = Survey(slope).effort(careful, grid.at(5, 6), grid.at(5, 5))
   place(edit slope, grid.at(5, 5), :steps)
   expect Survey(slope).effort(careful, grid.at(5, 6), grid.at(5, 5)) < without_steps * 6 / 10
+}
+
+// With these, a straight stride costs 300, and 3 for each point of steepness and 30 for each of
+// roughness. Steepness is the square of the grade, which on the meadow is 33 percent.
+const even = Costs { distance: 100, steepness: 100, roughness: 100 }
+const target = grid.at(5, 5)
+
+fn effort_on_meadow(costs: Costs, right: Int, down: Int) -> Int {
+  Survey(meadow()).effort(costs, grid.at(5 - right, 5 - down), target)
+}
+
+test "steepness counts by its square going up, and for two thirds of that going down" {
+  expect effort_on_meadow(even, 1, 0) == 300 + 30 * 22
+  expect effort_on_meadow(even, 0, -1) == 300 + 3 * 33 * 33 + 30 * 22
+  expect effort_on_meadow(even, 0, 1) == 300 + 2 * 33 * 33 + 30 * 22
+  expect effort_on_meadow(even, 1, -1) == (300 + 3 * 23 * 23 + 30 * 22) * 424 / 300
+}
+
+test "each of a walker's weights counts for its own part of the effort" {
+  expect effort_on_meadow(Costs { ..even, distance: 200 }, 0, -1) == 600 + 3 * 33 * 33 + 30 * 22
+  expect effort_on_meadow(Costs { ..even, steepness: 200 }, 0, -1) == 300 + 6 * 33 * 33 + 30 * 22
+  expect effort_on_meadow(Costs { ..even, roughness: 200 }, 0, -1) == 300 + 3 * 33 * 33 + 60 * 22
+}
+
+// The points of roughness that a walker pays for on a level stride onto this plot.
+fn felt_roughness(plot: Plot) -> Int {
+  var slope = meadow()
+  slope.plots[target] = plot
+  (Survey(slope).effort(even, target - 1, target) - 300) / 30
+}
+
+test felt_roughness {
+  Plot { plants: 0, work: Work { structure: :trail } } => 0
+  Plot { plants: 0, work: Work { structure: :steps } } => 0
+  Plot { plants: 0, work: Work { structure: :drain } } => 0
+  Plot { plants: 0, work: Work { structure: :trail, condition: 50 } } => 6
+  Plot { plants: 0 }                                   => 12
+  Plot { plants: 100 }                                 => 22
+  Plot { plants: 100, scrub: 100 }                     => 57
+  Plot { plants: 0, work: Work { structure: :brush, condition: 50 } } => 212
+  Plot { plants: 0, work: Work { structure: :brush } } => 412
+  Plot { plants: 0, obstacle: :pine }                  => 2012
+  Plot { plants: 0, obstacle: :boulder }               => 2012
+}
+
+test "more corners are cut on the way down" {
+  middling = Costs { distance: 100, steepness: 35, roughness: 60 }
+  var going_up = 0, going_down = 0
+  for seed in 0..20 {
+    slope = terrain.generate(seed)
+    descent = Survey(slope).cheapest_route(middling, slope.viewpoint, slope.trailhead)
+    going_up += climb(slope, middling).count(spot => not slope.plots[spot].is_tread())
+    going_down += descent.count(stride => not slope.plots[stride.to].is_tread())
+  }
+
+  expect going_down > going_up
+}
+
+test "a wall of boulders can be crossed" {
+  var slope = meadow()
+  for x in 0..grid.columns { slope.plots[grid.at(x, 10)].obstacle = :boulder }
+  expect climb(slope, careful).last() == slope.viewpoint
 }
