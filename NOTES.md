@@ -16,7 +16,7 @@
 ## Other rules
 - A unit of soil is a layer 1 cm deep on one 3 m square. Soil leaves only by the bottom edge, and a gully stops at bedrock.
 - The crew never carries soil, so only silt from above can fill a gully. Brush catches it.
-- A square is a gully once it's 8 cm below where it began, even under a trail or new plants. Walkers mind it from that depth on.
+- A square is a gully once it's 8 cm below where it began, even under a trail or new plants. Walkers mind it from that depth on, though a tread smooths it over for as long as the tread is sound.
 - A walker chooses the whole way up on setting out, and the whole way down on turning around. Steepness counts for less going down, so more corners are cut then.
 - Nothing is impassable. Brush, pines and boulders are just very rough, and brush that's walked on is soon flattened.
 - A workday is 8 hours, and a month has two to four. Unused hours are lost.

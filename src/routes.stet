@@ -33,7 +33,7 @@ fn roughness(slope: Slope, spot: Spot) -> Int {
   growth = turf_roughness + (heather_roughness - turf_roughness) * plot.scrub / 100
 
   // A shallow rut is no trouble, so a shortcut stays in use until it's a real gully.
-  depth = max(slope.ground.gully_depth(spot) - gully_threshold, 0)
+  depth = max(slope.ground.gully_depth(spot) - gully_threshold + 1, 0)
   natural = earth_roughness + growth * plot.plants / 100 + roughness_per_gully_cm * depth
 
   if plot.work is some(work) and work.structure.is_tread {
@@ -41,6 +41,14 @@ fn roughness(slope: Slope, spot: Spot) -> Int {
   }
 
   natural + obstruction(plot)
+}
+
+// A gully is rougher than the same plot with no gully, unless a tread covers it.
+pub proof fn a_gully_is_rougher(gullied: Slope, whole: Slope, spot: Spot) {
+  require gullied.wear(spot) is :gully, whole.wear(spot) is not :gully
+  require gullied.plots[spot] == whole.plots[spot], not whole.plots[spot].is_tread()
+
+  claim roughness(gullied, spot) > roughness(whole, spot)
 }
 
 data Footing { height: Int, roughness: Size, obstruction: Size, has_steps: Bool }

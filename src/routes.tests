@@ -160,3 +160,19 @@ test "a wall of boulders can be crossed" {
   for x in 0..grid.columns { slope.plots[grid.at(x, 10)].obstacle = :boulder }
   expect climb(slope, careful).last() == slope.viewpoint
 }
+
+test "walkers mind a rut just when it's deep enough to be called a gully" {
+  var slope = meadow()
+  depth = each(0..=12)
+  _ = slope.ground.slide(target, grid.at(5, 6), depth)
+  expect (slope.wear(target) is :gully) == (depth >= 8)
+  expect (roughness(slope, target) > roughness(meadow(), target)) == (depth >= 8)
+}
+
+test "a gully under a tread is still a gully, and is felt as the tread decays" {
+  var slope = meadow()
+  _ = slope.ground.slide(target, grid.at(5, 6), 17)
+  (condition, felt) = each((100, 0), (50, (12 + 3 * 10) / 2))
+  slope.plots[target] = Plot { plants: 0, work: Work { structure: :trail, condition } }
+  expect slope.gully_count() == 1 and roughness(slope, target) == felt
+}
