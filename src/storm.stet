@@ -22,6 +22,22 @@ fn soaking(plot: Plot) -> Int {
   2 + plot.plants * 38 / 100
 }
 
+// The water that leaves a plot, when this much runs onto it from above.
+fn outflow(plot: Plot, inflow: Size) -> Size {
+  runoff(plot.plants) + inflow * (100 - soaking(plot)) / 100
+}
+
+// Ground that's shown as bare sheds more than twice as much of its rain as a meadow does. Unless it
+// has a drain, it also sheds more in all, however much runs onto the two of them.
+pub proof fn bare_ground_sheds_more(slope: Slope, bare: Spot, green: Spot, inflow: u32) {
+  require slope.wear(bare) is :bare, slope.wear(green) is :meadow
+
+  claim outflow(slope.plots[bare], 0) > 2 * outflow(slope.plots[green], 0)
+  claim if not slope.plots[bare].has(:drain) and not slope.plots[green].has(:drain) {
+    outflow(slope.plots[bare], inflow) > outflow(slope.plots[green], inflow)
+  }
+}
+
 // How strongly water is drawn to a neighbor. It likes a steep way, and one that's worn smooth, so
 // it follows a trail until a drain turns it off. It's never drawn to ground that isn't lower.
 fn pull(slope: Slope, from: Spot, to: Spot) -> Int {
@@ -52,8 +68,7 @@ fn highest_first(ground: Ground) -> List<Spot> {
 pub fn streams(slope: Slope) -> [Stream; spot_count] {
   var found = [Stream { water: 0, outlet: :puddle }; spot_count], inflow = [0; spot_count]
   for spot in highest_first(slope.ground) {
-    plot = slope.plots[spot]
-    water = runoff(plot.plants) + inflow[spot] * (100 - soaking(plot)) / 100
+    water = outflow(slope.plots[spot], inflow[spot])
     found[spot] = Stream { water, outlet: outlet(slope, spot) }
     if found[spot].outlet is :neighbor(next) { inflow[next] += water }
   }

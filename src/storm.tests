@@ -1,5 +1,5 @@
 import ./helpers { meadow, middle, place }
-import ./slope { Structure }
+import ./slope { Structure, Work }
 import ./terrain
 
 // A meadow with a bare line straight down it.
@@ -15,6 +15,23 @@ fn after_rain(take slope: Slope) -> Slope {
 }
 
 test "rain takes nothing from an unbroken meadow" { expect after_rain(meadow()) == meadow() }
+
+// The water that leaves the top two squares of a column, on a slope that's all like this plot.
+fn water_near_top(plot: Plot) -> (Int, Int) {
+  var slope = meadow()
+  for spot in grid.spots { slope.plots[spot] = plot }
+  flow = streams(slope)
+  (flow[grid.at(middle, 0)].water, flow[grid.at(middle, 1)].water)
+}
+
+test water_near_top {
+  Plot { plants: 100 }                                 => (10, 16)
+  Plot { plants: 50 }                                  => (55, 98)
+  Plot { plants: 0 }                                   => (100, 198)
+  Plot { plants: 0, work: Work { structure: :steps } } => (100, 198)
+  Plot { plants: 0, work: Work { structure: :drain } } => (100, 145)
+  Plot { plants: 0, work: Work { structure: :drain, condition: 20 } } => (100, 185)
+}
 
 test "a shortcut gathers water, becomes a gully and sends its soil off the map" {
   flow = streams(shortcut())
