@@ -68,6 +68,37 @@ test "brush in a channel catches the soil from above" {
   expect after_rain(slope).ground.gain(dam) > 0 and after_rain(shortcut()).ground.gain(dam) < 0
 }
 
+test "silt chokes a drain, and does no harm to anything else" {
+  var slope = shortcut()
+  (spot, structure) = (grid.at(middle, 12), each(Structure.all))
+  slope.ground = with_hollows(slope.ground, [spot])
+  place(edit slope, spot, structure)
+  downpour(edit slope)
+  silt = slope.ground.gain(spot)
+  condition = if structure is :drain { 100 - 2 * silt } else { 100 }
+  expect silt > 0 and slope.plots[spot].work == Work { structure, condition }
+}
+
+test "a drain below a shortcut silts up, and one in a meadow stays clear" {
+  var slope = shortcut()
+  (wet, dry) = (grid.at(middle, 12), grid.at(3, 12))
+  for spot in [wet, dry] { place(edit slope, spot, :drain) }
+  slope = after_rain(slope)
+  expect slope.ground.gain(wet) > 0 and slope.plots[wet].work is some(work) and work.condition < 80
+  expect slope.plots[dry].work == Work { structure: :drain }
+}
+
+test "scouring uproots plants and undermines what's built" {
+  var slope = meadow()
+  for y in 0..grid.rows { place(edit slope, grid.at(middle, y), :steps) }
+  foot = slope.trailhead
+  slope.plots[foot] = Plot { plants: 20, work: Work { structure: :trail, condition: 20 } }
+  downpour(edit slope)
+  scoured = slope.ground.gully_depth(foot)
+  expect scoured > 0 and slope.plots[foot].plants == max(20 - 6 * scoured, 0)
+  expect slope.plots[foot].work?.condition == 20 - 2 * scoured
+}
+
 // Raises the rest of the ground by three meters.
 fn with_hollows(ground: Ground, hollows: [Spot]) -> Ground {
   var layers = ground.layers
