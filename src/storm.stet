@@ -51,7 +51,18 @@ fn pull(slope: Slope, from: Spot, to: Spot) -> Int {
 
 pub type Outlet = neighbor(Spot) | off_map | puddle
 
+// Water only runs to a lower neighbor, and only leaves the map by its foot.
+spec fn Outlet.is_downhill_of(self, spot: Spot, ground: Ground) -> Bool {
+  match self {
+    :neighbor(next) => grid.are_neighbors(spot, next) and ground.height(next) < ground.height(spot)
+    :off_map => grid.row(spot) == grid.rows - 1
+    :puddle => true
+  }
+}
+
 fn outlet(slope: Slope, spot: Spot) -> Outlet {
+  claim result.is_downhill_of(spot, slope.ground)
+
   if grid.is_at_foot(spot) { return :off_map }
   next = grid.neighbors(spot).max_by(each => pull(slope, spot, each)) else panic("no neighbors")
   if pull(slope, spot, next) > 0 { :neighbor(next) } else { :puddle }
@@ -66,6 +77,8 @@ fn highest_first(ground: Ground) -> List<Spot> {
 
 // Works out where a downpour would run, without changing anything.
 pub fn streams(slope: Slope) -> [Stream; spot_count] {
+  claim every spot in 0..spot_count { result[spot].outlet.is_downhill_of(spot, slope.ground) }
+
   var found = [Stream { water: 0, outlet: :puddle }; spot_count], inflow = [0; spot_count]
   for spot in highest_first(slope.ground) {
     water = outflow(slope.plots[spot], inflow[spot])
