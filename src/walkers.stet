@@ -36,7 +36,29 @@ pub type Walker {
   spent: Size = 0,
 }
 
+// The walker is at the start of the way to `goal` that's cheapest by their own costs.
+spec fn Walker.has_just_chosen(self, survey: Survey, goal: Spot) -> Bool {
+  @spent == 0 and survey.is_cheapest(@visitor.costs, @spot, goal, @ahead.reversed())
+}
+
+// This is the same person, one stride further along the way that they had chosen.
+spec fn Walker.is_a_stride_past(self, earlier: Walker) -> Bool {
+  stride = earlier.ahead.last() else return false
+  @visitor == earlier.visitor
+    and @spot == stride.to
+    and @spent == earlier.spent + stride.effort
+    and @ahead == earlier.ahead[..earlier.ahead.size - 1]
+}
+
+// This is one of the climbers, who has just chosen their cheapest way down from where they stood.
+spec fn Walker.has_just_turned(self, climbers: [Walker], survey: Survey, trailhead: Spot) -> Bool {
+  @has_just_chosen(survey, trailhead)
+    and any climber in climbers { @visitor == climber.visitor and @spot == climber.spot }
+}
+
 fn Walker.new(visitor: Visitor, slope: Slope, from: Spot, to: Spot) -> Walker {
+  claim result.visitor == visitor, result.spot == from, result.has_just_chosen(Survey(slope), to)
+
   route = Survey(slope).cheapest_route(visitor.costs, from, to)
   Walker { visitor, spot: from, ahead: route.reversed() }
 }
@@ -45,11 +67,33 @@ fn Walker.has_patience(self) -> Bool {
   @ahead.last() is some(next) and @spent + next.effort <= @visitor.patience
 }
 
+// The spot has fewer plants than it had, unless it had none.
+spec fn has_lost_plants(before: Slope, after: Slope, spot: Spot) -> Bool {
+  after.plots[spot].plants < before.plots[spot].plants or after.plots[spot].plants == 0
+}
+
 fn Walker.stride(edit self, edit slope: Slope) {
+  claim (old @ahead).is_empty() or @is_a_stride_past(old self)
+
   stride = @ahead.pop() else return
   @spot = stride.to
   @spent += stride.effort
   slope.plots[@spot].trample()
+}
+
+fn stride_all(edit walkers: [Walker], edit slope: Slope) {
+  proved require every walker in walkers { not walker.ahead.is_empty() }
+
+  claim every i in 0..walkers.size { walkers[i].is_a_stride_past((old walkers)[i]) }
+  claim every walker in walkers { has_lost_plants(old slope, slope, walker.spot) }
+  claim every spot: Spot { slope.plots[spot].plants <= (old slope).plots[spot].plants }
+
+  for done, edit walker in walkers {
+    invariant every spot: Spot { slope.plots[spot].plants <= (old slope).plots[spot].plants }
+    invariant every i in 0..done { has_lost_plants(old slope, slope, walkers[i].spot) }
+
+    walker.stride(edit slope)
+  }
 }
 
 pub type Crowd {
@@ -70,6 +114,13 @@ pub fn Crowd.admit(edit self, visitor: Visitor, slope: Slope) {
   claim @set_out == old @set_out + 1
   claim @reached_top == old @reached_top, @turned_back == old @turned_back
 
+  // They set out by their own cheapest way to the top.
+  claim (old @climbing).is_prefix_of(@climbing), @descending == old @descending
+  claim @climbing.last() is some(walker)
+    and walker.visitor == visitor
+    and walker.spot == slope.trailhead
+    and walker.has_just_chosen(Survey(slope), slope.viewpoint)
+
   @climbing.push(Walker(visitor, slope, slope.trailhead, slope.viewpoint))
   @set_out += 1
 }
@@ -79,6 +130,13 @@ fn Crowd.turn_around(edit self, slope: Slope) {
   claim @reached_top
     == old @reached_top + (old @climbing).count(walker => walker.spot == slope.viewpoint)
   claim @set_out == old @set_out
+  claim every walker in @climbing { (old @climbing).has(walker) and not walker.ahead.is_empty() }
+  claim if Survey(slope) returns survey {
+    every walker in @descending {
+      (old @descending).has(walker)
+        or walker.has_just_turned(old @climbing, survey, slope.trailhead)
+    }
+  }
 
   climbers = replace(edit @climbing, [])
   for done, walker in climbers {
@@ -104,8 +162,28 @@ pub fn Crowd.step(edit self, edit slope: Slope) {
     == old @reached_top + (old @climbing).count(walker => walker.spot == (old slope).viewpoint)
   claim @set_out == old @set_out
 
+  // Everyone keeps to the way that they chose, and a way down is chosen by the walker's own costs.
+  claim every walker in @climbing {
+    any earlier in old @climbing { walker.is_a_stride_past(earlier) }
+  }
+
+  claim if Survey(old slope) returns survey {
+    every walker in @descending {
+      any earlier: Walker {
+        walker.is_a_stride_past(earlier)
+          and ((old @descending).has(earlier)
+            or earlier.has_just_turned(old @climbing, survey, (old slope).trailhead))
+      }
+    }
+  }
+
+  // Boots kill plants wherever they land, and move no soil.
+  claim every walker in @climbing { has_lost_plants(old slope, slope, walker.spot) }
+  claim every walker in @descending { has_lost_plants(old slope, slope, walker.spot) }
+  claim slope.ground == (old slope).ground
+
   @turn_around(slope)
   @descending.retain(walker => not walker.ahead.is_empty())
-  for edit walker in @climbing { walker.stride(edit slope) }
-  for edit walker in @descending { walker.stride(edit slope) }
+  stride_all(edit @climbing, edit slope)
+  stride_all(edit @descending, edit slope)
 }
