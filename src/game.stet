@@ -1,6 +1,6 @@
 // One slope through the months. In each, the crew works, the walkers come, and then a storm does.
 import ./calendar { Date, Forecast }
-import ./crew { Crew, Job }
+import ./crew { Crew, Job, hours_for }
 import ./grid { Spot }
 import ./slope { Slope }
 import ./storm
@@ -12,6 +12,8 @@ const strides_between_arrivals = 2
 pub type Phase = working | walking | raining(downpours_done: Size)
 
 pub data Tally { reached_top: Size = 0, turned_back: Size = 0, soil_lost: Size = 0 }
+
+spec fn Tally.walkers(self) -> Int { @reached_top + @turned_back }
 
 pub fn Tally.since(self, earlier: Tally) -> Tally {
   Tally {
@@ -35,6 +37,20 @@ pub type Game {
   tallies: List<Tally> = [Tally {}],
 }
   claim @crew.workdays == @date.month().workdays
+
+  // Nobody is on the slope while the crew works or the rain falls.
+  claim @phase is :walking or @crowd.has_left()
+
+  // Each month begins with a record of the tally, and its visitors set out once each.
+  claim @tallies.size == @date.index + 1
+  claim @tallies.last() is some(start) and match @phase {
+    :working => @strides == 0
+      and (start.reached_top, start.turned_back) == (@crowd.reached_top, @crowd.turned_back)
+      and start.soil_lost == @slope.ground.lost
+    :walking => @crowd.set_out
+      == start.walkers() + min(@strides.ceil_div(strides_between_arrivals), @forecast.visitors.size)
+    :raining(_) => @crowd.set_out == start.walkers() + @forecast.visitors.size
+  }
 
 pub fn Game.new(seed: Int) -> Game {
   date = Date { index: 0 }
@@ -67,6 +83,9 @@ pub fn Game.work(edit self, spot: Spot, job: Job) {
 
   claim @slope.ground == (old @slope).ground
   claim if fails { self == old self }
+  claim if succeeds {
+    @crew.hours_worked == (old @crew).hours_worked + hours_for(old @slope, spot, job)
+  }
 
   @crew.work(edit @slope, spot, job)
 }
@@ -79,6 +98,9 @@ pub fn Game.advance(edit self) {
 
   // The crew gets no more time until the month is over.
   claim @crew == old @crew or @date == (old @date).next()
+
+  // A month's tally has each of its visitors once, as reaching the top or as turning back.
+  claim if @date != old @date { @recent_tally(1).walkers() == (old @forecast).visitors.size }
 
   match @phase {
     :working => @phase = :walking
@@ -99,6 +121,8 @@ pub fn Game.finish_month(edit self) {
 }
 
 fn Game.walk(edit self) {
+  proved require @phase is :walking
+
   @crowd.step(edit @slope)
   if @forecast.visitors.get(@strides / strides_between_arrivals) is some(visitor) {
     if @strides % strides_between_arrivals == 0 { @crowd.admit(visitor, @slope) }
@@ -110,6 +134,8 @@ fn Game.walk(edit self) {
 }
 
 fn Game.begin_next_month(edit self) {
+  proved require @phase is :raining(_)
+
   @slope.age(@date.month().growth)
   @tallies.push(@tally())
   date = @date.next()

@@ -1,3 +1,5 @@
+import ./walkers { Visitor }
+
 test "a month brings its walkers and then its storm, and gives the crew new time" {
   var game = Game(1), downpours = 0
   forecast = game.forecast
@@ -15,6 +17,34 @@ test "a month brings its walkers and then its storm, and gives the crew new time
 
   expect downpours == forecast.downpours and game.crowd.set_out == forecast.visitors.size
   expect game.date.month() is :may and game.crew.hours_left() == 24
+}
+
+test "the visitors who set out are the ones who were forecast" {
+  var game = Game(1), arrivals = List<Visitor>()
+  while game.phase is not :raining(_) {
+    game.advance()
+    if game.crowd.set_out > arrivals.size and game.crowd.climbing.last() is some(newest) {
+      arrivals.push(newest.visitor)
+    }
+  }
+
+  expect arrivals == game.forecast.visitors
+}
+
+test "after its walkers, a month has just its downpours, and then its growth and decay" {
+  set_time_limit(120s)
+  var game = Game(1)
+
+  // This goes on into the next season, since nothing should happen in winter.
+  for growth in [14, 16, 12, 7, 5, 7, 4, 14] {
+    expect game.forecast == calendar.forecast(1, game.date)
+    while game.phase is not :raining(_) { game.advance() }
+    var expected = copy game.slope
+    for _ in 0..game.forecast.downpours { storm.downpour(edit expected) }
+    expected.age(growth)
+    game.finish_month()
+    expect game.slope == expected
+  }
 }
 
 test "each month's tally has all of its walkers, and the soil that's gone from the slope" (
