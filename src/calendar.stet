@@ -13,6 +13,8 @@ pub table Month | title: Str  | workdays: Size | walkers: Size | downpours: Size
   october       | "October"   | 3              | 18            | 4               | 4
 }
 
+claim every month: Month { 2 <= month.workdays <= 4 }
+
 // A count of the months of walking since the game began. Winters are left out.
 pub data Date { index: Size }
 
@@ -44,4 +46,11 @@ test "April follows October, in a new season" {
 
 test "crowds double by the sixth season, and then stay as they are" {
   expect [1, 2, 6, 500].map(season => popularity(season)) == [100, 120, 200, 200]
+}
+
+test "July's crowd grows with the seasons, and its rain doesn't" (seed: Int) {
+  for (season, fewest, most) in [(1, 32, 48), (2, 38, 57), (6, 64, 96), (500, 64, 96)] {
+    july = forecast(seed, Date { index: (season - 1) * 7 + 3 })
+    expect fewest <= july.visitors.size <= most and 2 <= july.downpours <= 4
+  }
 }

@@ -1,4 +1,5 @@
 import ./helpers { meadow }
+import ./slope { Obstacle }
 
 const spot = grid.at(5, 5)
 
@@ -27,6 +28,34 @@ test "mending is quicker than building, and slower in a gully" {
   _ = slope.ground.slide(spot, grid.at(5, 6), 30)
   expect hours_for(slope, spot, :build(:steps)) == 5
   expect hours_for(slope, spot, :build(:brush)) == 2
+}
+
+test "mending takes half as long, and a tread an hour more for each 15 cm of gully" {
+  (structure, building, mending) = each(
+    (Structure.trail, 1, 1),
+    (Structure.steps, 6, 3),
+    (Structure.drain, 3, 2),
+    (Structure.brush, 2, 1),
+  )
+
+  (depth, extra) = each((0, 0), (14, 0), (15, 1), (45, 3))
+  digging = if structure is :brush { 0 } else { extra }
+  var slope = meadow()
+  _ = slope.ground.slide(spot, grid.at(5, 6), depth)
+  expect hours_for(slope, spot, :build(structure)) == building + digging
+
+  for standing in Structure.all {
+    slope.plots[spot].work = Work { structure: standing, condition: 99 }
+    hours = if standing == structure { mending } else { building }
+    expect hours_for(slope, spot, :build(structure)) == hours + digging
+    expect hours_for(slope, spot, :clear) == 1
+  }
+}
+
+test "nothing can be built on a pine or a boulder" {
+  var slope = meadow()
+  slope.plots[spot].obstacle = each(Obstacle.all)
+  expect hours_for(slope, spot, :build(each(Structure.all))) fails :obstructed
 }
 
 test "a job that makes no sense is refused" {

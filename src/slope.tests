@@ -46,3 +46,16 @@ test "brush that nobody mends rots away" {
   slope.age(10)
   expect slope == meadow()
 }
+
+test "every structure decays with time" {
+  var slope = meadow()
+  for spot, structure in Structure.all { place(edit slope, spot, structure) }
+  slope.age(0)
+  expect slope.plots[..4].map(plot => plot.work?.condition else 0) == [99, 99, 95, 95]
+}
+
+test "ground is bare below 30% plants, and a meadow from 75%" {
+  var slope = meadow()
+  for spot, plants in [29, 30, 74, 75] { slope.plots[spot].plants = plants }
+  expect grid.spots[..4].map(spot => slope.wear(spot)) == [:bare, :trampled, :trampled, :meadow]
+}
