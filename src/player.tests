@@ -14,3 +14,9 @@ pub fn Player.press(edit self, keys: Str) -> ignorable Text {
   @session.send_keys(keys)
   @session.render((edit provider) => with ui.View = edit provider { view.show(edit @app) }).text()
 }
+
+// Lets time pass, with no key pressed.
+pub fn Player.watch(edit self, time: Duration) {
+  @session.advance(time)
+  @press("")
+}

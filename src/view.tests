@@ -1,4 +1,6 @@
-import ./grid
+import ./crew { Job }
+import ./game { Game }
+import ./grid { Spot }
 import ./player { Player }
 
 const up = "\x1b[A"
@@ -69,7 +71,7 @@ test "a month comes out the same whether it's watched or skipped" {
 
   expect seen.contains("h↑") and seen.contains("h↓") and seen.contains("¦")
   expect skipper.press("d\rff").contains("Last month: ")
-  expect watcher.app.game == skipper.app.game
+  expect watcher.app.game == skipper.app.game and watcher.app.untended == skipper.app.untended
 }
 
 test "Tab goes around the views, and looking changes nothing" {
@@ -133,6 +135,21 @@ test "the help fits on the screen, and holds up the month while it's open" {
   expect player.app.game == paused
 }
 
+test "the month stands still while the terminal is too small, or it asks about quitting" {
+  var player = Player()
+  player.press("\r")
+  paused = player.app.game
+  if each(true, false) { player.session.resize((79, 24)) } else { player.press("q") }
+  player.press("")
+  player.watch(10s)
+  expect player.app.game == paused
+
+  player.session.resize((80, 24))
+  player.press("n")
+  player.watch(1s)
+  expect player.app.game != paused
+}
+
 test "q asks first if there's anything to lose" {
   var player = Player()
   expect player.press("{each("d", "\r", "\rf")}q").contains("Leave the slope?")
@@ -154,5 +171,62 @@ test "whatever keys are pressed, the two slopes keep to one month" (choices: Cho
     if player.session.has_quit() { return }
     expect player.app.game.date == player.app.untended.date
     expect player.app.game.phase is :working or player.app.undo_stack.is_empty()
+  }
+}
+
+type Action = move(u8) | work(Job) | undo | look
+type Actions = List<Action> where it.size <= 20
+
+// What a player does in a month, and how many of its strides they watch before they skip the rest.
+data Turn { actions: Actions, watched: u8 }
+
+fn key_for(job: Job) -> Str {
+  match job {
+    :build(structure) => structure.name.first_bytes(1)
+    :clear => "x"
+  }
+}
+
+fn after_jobs(take game: Game, jobs: [(Spot, Job)]) -> Game? {
+  for (spot, job) in jobs {
+    game.work(spot, job) catch _ { return none }
+  }
+
+  game
+}
+
+test "a game depends only on its seed, and the jobs that weren't refused or undone" (
+  turns: [Turn; 2],
+) {
+  set_time_limit(120s)
+  var player = Player(), replay = Game(1), alone = Game(1)
+  for turn in turns {
+    var kept = List<(Spot, Job)>()
+    for action in turn.actions {
+      match action {
+        :move(digit) => player.press("{digit % 9 + 1}")
+        :look => player.press("\t")
+        :undo => {
+          _ = kept.pop()
+          player.press("u")
+        }
+        :work(job) => {
+          kept.push((player.app.cursor, job))
+          if after_jobs(replay, kept) is none { _ = kept.pop() }
+          player.press(key_for(job))
+        }
+      }
+
+      expect after_jobs(replay, kept) == player.app.game
+    }
+
+    player.press("\r")
+    for _ in 0..turn.watched % 16 { player.watch(50ms) }
+    player.press("f")
+
+    replay = after_jobs(replay, kept) else panic("none of these jobs was refused")
+    replay.finish_month()
+    alone.finish_month()
+    expect player.app.game == replay and player.app.untended == alone
   }
 }
