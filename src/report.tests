@@ -142,6 +142,39 @@ test "the sidebar, the news, the season's report and the farewell show what happ
   }
 }
 
+// One line of a report's map, which has two rows of squares.
+fn wear_line(game: Game, y: Int) -> Text {
+  List
+    .filled_by(grid.columns, x => {
+      if game.slope.wear(grid.at(x, 2 * y)) is not :meadow { return "▀" }
+      if game.slope.wear(grid.at(x, 2 * y + 1)) is not :meadow { "▄" } else { " " }
+    })
+    .join("")
+}
+
+test "the report has each slope's own map of wear, and the screen and the farewell have the crew's" {
+  set_time_limit(120s)
+  var player = Player()
+  player.app.palette = :no_color
+  for _ in 0..7 {
+    tend(edit player.app.game)
+    player.press("\rf")
+  }
+
+  app = player.app
+  dialog = player.press("")
+  for y in 0..grid.rows / 2 {
+    expect dialog.contains("│ {wear_line(app.game, y)}  {wear_line(app.untended, y)} │")
+  }
+
+  screen = player.press("\r")
+  for y, row in Lens.land.map(app.game.slope).chunks(grid.columns).list() {
+    line = row.map(tile => tile.mark).join("")
+    expect farewell(app).lines()[y + 1].replace("\x1b[0m", "") == line
+    expect y == grid.row(app.cursor) or screen.lines()[y + 1].starts_with(line.trim_end())
+  }
+}
+
 test "a diligent crew can meet every goal by its second season" {
   set_time_limit(120s)
   var app = App.new(each(1, 2))

@@ -37,6 +37,26 @@ test "a job's key does it at the cursor, and u takes it back" {
   expect player.app.game == App.new(1).game
 }
 
+test "the screen gives the state of the square at the cursor, and what each job would take there" {
+  set_time_limit(120s)
+  var player = Player()
+  player.press("\rf".repeat(6))
+  slope = player.app.game.slope
+  spot = grid.spots
+      .filter(each => slope.plots[each].work is none)
+      .min_by(each => slope.ground.gain(each))
+    else panic("the whole slope is built on")
+
+  player.app.cursor = spot
+  soil = slope.ground.layers[spot].soil
+  depth = slope.ground.original[spot].soil - soil
+  text = player.press("")
+  expect depth >= 15
+  expect text.contains("[] gully, {slope.plots[spot].plants}% plants · soil {soil} cm (-{depth})")
+  expect text.contains("steps {6 + depth / 15} h") and text.contains("3 workdays, 24 h left")
+  expect player.press("s").contains("3 workdays, {18 - depth / 15} h left")
+}
+
 test "the screen says why a job was refused, until the cursor moves" {
   var player = Player()
   expect player.press("b").contains("have to stay open")

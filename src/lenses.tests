@@ -1,0 +1,35 @@
+import ./helpers { meadow }
+import ./slope { Work }
+import ./terrain
+
+const spot = grid.at(5, 5)
+const below = grid.at(5, 6)
+
+test "a structure is flagged just when it's below 35%" {
+  var slope = meadow()
+  condition = each(1, 34, 35, 100)
+  slope.plots[spot].work = Work { structure: :drain, condition }
+  expect Lens.land.map(slope)[spot].mark == if condition < 35 { "/!" } else { "//" }
+}
+
+test "the land, the footfalls and the moved soil are each marked where they belong" {
+  var slope = meadow()
+  slope.plots[below].footfalls = 20
+  slope.plots[below].plants = 50
+  _ = slope.ground.slide(spot, below, 8)
+  (lens, upper, lower) =
+    each((Lens.land, `\/`, ".."), (Lens.boots, `\/`, "::"), (Lens.soil, "--", "++"))
+
+  expect lens.map(slope)[spot].mark == upper and lens.map(slope)[below].mark == lower
+}
+
+test "the likely routes are each kind's own, going up and coming down" {
+  slope = terrain.generate(each(1..4))
+  kind = each(Kind.all)
+  strides = Survey(slope).cheapest_route(kind.costs, slope.trailhead, slope.viewpoint)
+    + Survey(slope).cheapest_route(kind.costs, slope.viewpoint, slope.trailhead)
+
+  for here, users in likely_users(slope) {
+    expect users.has(kind) == strides.any(stride => stride.to == here)
+  }
+}
