@@ -54,3 +54,8 @@ test "July's crowd grows with the seasons, and its rain doesn't" (seed: Int) {
     expect fewest <= july.visitors.size <= most and 2 <= july.downpours <= 4
   }
 }
+
+test "each seed and each season has walkers of its own" {
+  (april, next_april) = (Date { index: 70 }, Date { index: 77 })
+  expect forecast(1, april) != forecast(2, april) and forecast(1, april) != forecast(1, next_april)
+}

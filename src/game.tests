@@ -33,11 +33,12 @@ test "the visitors who set out are the ones who were forecast" {
 
 test "after its walkers, a month has just its downpours, and then its growth and decay" {
   set_time_limit(120s)
-  var game = Game(1)
+  seed = each(1, 2)
+  var game = Game(seed)
 
   // This goes on into the next season, since nothing should happen in winter.
   for growth in [14, 16, 12, 7, 5, 7, 4, 14] {
-    expect game.forecast == calendar.forecast(1, game.date)
+    expect game.forecast == calendar.forecast(seed, game.date)
     while game.phase is not :raining(_) { game.advance() }
     var expected = copy game.slope
     for _ in 0..game.forecast.downpours { storm.downpour(edit expected) }

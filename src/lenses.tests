@@ -33,3 +33,20 @@ test "the likely routes are each kind's own, going up and coming down" {
     expect users.has(kind) == strides.any(stride => stride.to == here)
   }
 }
+
+test "the legend says that a kind is giving up just when its own climb is too much for it" {
+  slope = each(meadow(), terrain.generate(1))
+  for row, kind in Kind.all {
+    climb = Survey(slope).cheapest_route(kind.costs, slope.trailhead, slope.viewpoint)
+    meaning = Lens.routes.legend(slope)[row].meaning
+    expect meaning.starts_with(kind.name)
+    expect meaning.ends_with("giving up") == (climb.sum(stride => stride.effort) > kind.patience)
+  }
+}
+
+test "the water's arrow points to the square that it runs onto" {
+  var slope = meadow()
+  (x, mark) = each((4, "↙ "), (5, "↓ "), (6, "↘ "))
+  for bare in [spot, grid.at(x, 6)] { slope.plots[bare].plants = 0 }
+  expect Lens.water.map(slope)[spot].mark == mark
+}

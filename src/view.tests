@@ -11,6 +11,15 @@ test "the first screen has the trail and the view, with the cursor at the trailh
   expect text.contains("░░") and text.contains("★") and text.contains("[] trailhead")
 }
 
+test "the top line names the storm that's coming" {
+  var player = Player()
+  (downpours, name) = each((3, "a storm"), (4, "a heavy storm"))
+  var seed = 0
+  while Game(seed).forecast.downpours != downpours { seed += 1 }
+  player.app = App.new(seed)
+  expect player.press("").contains("walkers, then {name} ")
+}
+
 test "arrows, letters and the number pad move the cursor, which stops at the edge" {
   var player = Player()
   start = player.app.cursor
@@ -32,6 +41,7 @@ test "a job's key does it at the cursor, and u takes it back" {
   var player = Player()
   expect player.press("d").contains("drain, 100% sound")
   expect player.press("s").contains("23 h left")
+  expect player.press("").contains("████ ████ ███▌ ····")
   expect player.press("kku").contains("drain, 100% sound")
   player.press("uu")
   expect player.app.game == App.new(1).game
