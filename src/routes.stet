@@ -161,9 +161,7 @@ pub fn Survey.cheapest_route(self, costs: Costs, from: Spot, to: Spot) -> List<S
     invariant @is_route(costs, here, to, route)
     invariant least[here] + total_effort(route) <= least[to], least[here] < unreached
 
-    spec rest = route
     route.insert(0, Stride { to: here, effort: @effort(costs, previous[here], here) })
-    prove route[1..] == rest
     here = previous[here]
   }
 

@@ -88,9 +88,8 @@ fn stride_all(edit walkers: [Walker], edit slope: Slope) {
   claim every walker in walkers { has_lost_plants(old slope, slope, walker.spot) }
   claim every spot: Spot { slope.plots[spot].plants <= (old slope).plots[spot].plants }
 
-  for done, edit walker in walkers {
+  for edit walker in walkers {
     invariant every spot: Spot { slope.plots[spot].plants <= (old slope).plots[spot].plants }
-    invariant every i in 0..done { has_lost_plants(old slope, slope, walkers[i].spot) }
 
     walker.stride(edit slope)
   }

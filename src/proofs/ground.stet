@@ -32,7 +32,6 @@ proof fn moves_join(
 
   if second.last() is some(last) {
     moves_join(first, second[..second.size - 1], start, middle, last.before)
-    prove (first + second)[..first.size + second.size - 1] == first + second[..second.size - 1]
   }
 }
 
@@ -50,6 +49,8 @@ proof fn histories_join(start: [Layers], middle: [Layers], end: [Layers]) {
     }
   } by {
     moves_join(first.moves, second.moves, start, middle, end)
+
+    // The history from start to end is the one followed by the other.
     is_shown_by(History { moves: first.moves + second.moves }, start, end)
   }
 }
