@@ -37,6 +37,8 @@ Each item ends with where its proof stops.
   - Ground with fewer plants never sheds less of the rain that falls on it, and bare ground sheds more than twice as much as a meadow. Where neither has a drain, it also sheds more in all when the same water runs onto both. Adding that up down the slope is only tested.
   - A gully is rougher than the same square without one, unless a tread covers it. That this is enough to drive walkers onto fresh ground is only tested.
 
+The claims share some definitions with the code, and those are only tested: which squares touch and how far apart they are, what a diagonal stride has to push past, and what counts as bare, a meadow or a gully.
+
 The proofs are about calls that return. That the search finds a route, that a month ends and that nothing panics are only tested, and indexes and overflow are checked at run time wherever the compiler can't rule them out.
 
 ## What's only tested
