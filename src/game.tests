@@ -19,6 +19,12 @@ test "a month brings its walkers and then its storm, and gives the crew new time
   expect game.date.month() is :may and game.crew.hours_left() == 24
 }
 
+test "most of April's walkers reach the top, even where the old trail runs through a wood" {
+  var game = Game(each(55, 82))
+  game.finish_month()
+  expect game.tally().reached_top > game.tally().turned_back
+}
+
 test "the visitors who set out are the ones who were forecast" {
   var game = Game(1), arrivals = List<Visitor>()
   while game.phase is not :raining(_) {
