@@ -1,4 +1,5 @@
 import graph
+import ./routes { Costs, Survey }
 
 test "the old trail leads from the foot of the slope to the top" (seed: Int) {
   slope = generate(seed)
@@ -10,6 +11,23 @@ test "the old trail leads from the foot of the slope to the top" (seed: Int) {
 
   expect joined.has(slope.viewpoint)
   expect joined.all(spot => slope.plots[spot].obstacle is none)
+}
+
+test "nothing that the crew can't shift makes the old trail harder to walk" (
+  seed: Int,
+  costs: Costs,
+) {
+  slope = generate(seed)
+  var cleared = copy slope
+  for spot in grid.spots { cleared.plots[spot].obstacle = none }
+
+  (as_it_is, in_the_open) = (Survey(slope), Survey(cleared))
+  trail = grid.spots.filter(spot => slope.plots[spot].is_tread())
+  for from in trail {
+    for to in trail.filter(spot => grid.are_neighbors(from, spot)) {
+      expect as_it_is.effort(costs, from, to) == in_the_open.effort(costs, from, to)
+    }
+  }
 }
 
 test "a new slope has no hollows for water to stop in" (seed: Int) {
