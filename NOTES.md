@@ -19,6 +19,7 @@
 - A square is a gully once it's 8 cm below where it began, even under a trail or new plants. Walkers mind it from that depth on, though a tread smooths it over for as long as the tread is sound.
 - A walker chooses the whole way up on setting out, and the whole way down on turning around. Steepness counts for less going down, so more corners are cut then.
 - Nothing is impassable. Brush, pines and boulders are just very rough, and brush that's walked on is soon flattened.
+- No pine or boulder hinders the old trail, which leads from the trailhead to the viewpoint on every new slope.
 - A workday is 8 hours, and a month has two to four. Unused hours are lost.
 - Mending takes half as long as building, rounded up. Trail, steps and drains take an hour more for each 15 cm of gully. Building replaces whatever was built there.
 - Nothing can be built on a pine or a boulder, and brush can't be laid on the trailhead or the viewpoint.

@@ -60,6 +60,14 @@ fn pick_obstacle(edit rng: Rng, is_wooded: Bool) -> Obstacle? {
   if rng.chance(0.03) { :boulder } else { none }
 }
 
+// A diagonal stride passes between two squares. If both had an obstacle, they'd bar the way for
+// good, since the crew can't shift either.
+fn leave_gap(edit plots: [Plot; spot_count], from: Spot, to: Spot) {
+  beside_from = grid.at(grid.column(to), grid.row(from))
+  beside_to = grid.at(grid.column(from), grid.row(to))
+  if plots[beside_to].obstacle is not none { plots[beside_from].obstacle = none }
+}
+
 pub fn generate(seed: Int) -> Slope {
   var rng = random.new(seed)
   ground = make_ground(edit rng)
@@ -78,6 +86,8 @@ pub fn generate(seed: Int) -> Slope {
       work: Work { structure: :trail, condition: rng.between(60, 90) },
     }
   }
+
+  for i in 1..trail.size { leave_gap(edit plots, trail[i - 1], trail[i]) }
 
   Slope { ground, plots, trailhead: trail[0], viewpoint: trail[trail.size - 1] }
 }
