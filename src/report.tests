@@ -142,6 +142,19 @@ test "the sidebar, the news, the season's report and the farewell show what happ
   }
 }
 
+test "with no color, the report inks half a character for each worn square" {
+  set_time_limit(120s)
+  var player = Player()
+  player.app.palette = :no_color
+  screen = player.press("\rf".repeat(7))
+  maps = screen.lines().filter_map(line => line.split_text("│").get(1)).join("")
+  slope = player.app.game.slope
+  worn = grid.spots.count(spot => slope.wear(spot) is not :meadow)
+
+  // The crew has done nothing, so the two maps are alike.
+  expect maps.count("▀") + maps.count("▄") + 2 * maps.count("█") == 2 * worn
+}
+
 // One line of a report's map, which has two rows of squares.
 fn wear_line(game: Game, y: Int) -> Text {
   List
