@@ -155,31 +155,58 @@ test "with no color, the report inks half a character for each worn square" {
   expect maps.count("▀") + maps.count("▄") + 2 * maps.count("█") == 2 * worn
 }
 
-// One line of a report's map, which has two rows of squares.
-fn wear_line(game: Game, y: Int) -> Text {
-  List
-    .filled_by(grid.columns, x => {
-      if game.slope.wear(grid.at(x, 2 * y)) is not :meadow { return "▀" }
-      if game.slope.wear(grid.at(x, 2 * y + 1)) is not :meadow { "▄" } else { " " }
-    })
-    .join("")
+// The report's two maps, a line at a time, as the mark and the style of each character.
+fn report_maps(take app: App) -> List<List<(Char, Style)>> {
+  var session = ui.Session.new((80, 24))
+  frame = session.render((edit provider) => with ui.View = edit provider { show_season(app) })
+  frame.runs()[1..1 + grid.rows / 2].map(line => {
+    line.flat_map(run => run.text.char_list().map(mark => (mark, run.style)))
+  })
 }
 
-test "the report has each slope's own map of wear, and the screen and the farewell have the crew's" {
-  set_time_limit(120s)
+// Says whether a mark's upper and lower halves are inked.
+fn inked_halves(mark: Char) -> (Bool, Bool) { (mark is '▀' | '█', mark is '▄' | '█') }
+
+fn tended_season() -> Player {
   var player = Player()
-  player.app.palette = :no_color
   for _ in 0..7 {
     tend(edit player.app.game)
     player.press("\rf")
   }
 
-  app = player.app
-  dialog = player.press("")
-  for y in 0..grid.rows / 2 {
-    expect dialog.contains("│ {wear_line(app.game, y)}  {wear_line(app.untended, y)} │")
-  }
+  player
+}
 
+test "each slope's own wear can be read off the report, whatever colors the terminal has" {
+  set_time_limit(120s)
+  var app = tended_season().app
+  for palette in ColorSupport.all {
+    app.palette = palette
+    lines = report_maps(app)
+    for (margin, slope) in [(0, app.game.slope), (grid.columns + 2, app.untended.slope)] {
+      for spot in grid.spots {
+        (mark, style) =
+          lines[grid.row(spot) / 2].get(margin + grid.column(spot)) else (' ', Style {})
+        (upper, lower) = inked_halves(mark)
+        is_inked = if grid.row(spot) % 2 == 0 { upper } else { lower }
+        if palette is :plain | :no_color | :ansi16 {
+          expect is_inked == (slope.wear(spot) is not :meadow)
+        } else if mark == ' ' {
+          expect slope.wear(spot) is :meadow
+        } else {
+          shown = if is_inked { style.color } else { style.background }
+          expect shown == tiles.land(slope, spot).style(palette).background
+        }
+      }
+    }
+  }
+}
+
+test "the screen and the farewell have the crew's map" {
+  set_time_limit(120s)
+  var player = tended_season()
+  player.app.palette = :no_color
+  app = player.app
   screen = player.press("\r")
   for y, row in Lens.land.map(app.game.slope).chunks(grid.columns).list() {
     line = row.map(tile => tile.mark).join("")
