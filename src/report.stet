@@ -58,7 +58,7 @@ fn show_outcome(title: Str, game: Game, palette: ColorSupport) {
     ui.canvas(height: :fixed(grid.rows / 2), (edit frame) => {
       for y in 0..grid.rows / 2 {
         for x in 0..grid.columns {
-          tile = half_size(game.slope, grid.at(x, y * 2), grid.at(x, y * 2 + 1))
+          tile = half_size(game.slope, grid.at(x, y * 2), grid.at(x, y * 2 + 1), palette)
           frame.put(x, y, tile.mark, tile.style(palette))
         }
       }
@@ -70,14 +70,17 @@ fn show_outcome(title: Str, game: Game, palette: ColorSupport) {
   })
 }
 
-// Two squares in one character. Only worn ones are inked, so that the wear shows without color.
-fn half_size(slope: Slope, upper: Spot, lower: Spot) -> Tile {
+// Two squares in one character. Only worn ones are inked, so that the wear shows without color. If
+// both are worn, the lower one is drawn by the paper, provided that the terminal shows it.
+fn half_size(slope: Slope, upper: Spot, lower: Spot, palette: ColorSupport) -> Tile {
+  shows_paper = palette is :ansi256 | :true_color
   above = tiles.land(slope, upper).paper
   below = tiles.land(slope, lower).paper
   match (slope.wear(upper), slope.wear(lower)) {
     (:meadow, :meadow) => Tile { mark: " ", ink: above, paper: tiles.blend(above, below, 50) }
     (:meadow, _) => Tile { mark: "▄", ink: below, paper: above }
-    else => Tile { mark: "▀", ink: above, paper: below }
+    (_, :meadow) => Tile { mark: "▀", ink: above, paper: below }
+    else => Tile { mark: if shows_paper { "▀" } else { "█" }, ink: above, paper: below }
   }
 }
 
