@@ -35,7 +35,8 @@ test "the likely routes are each kind's own, going up and coming down" {
 }
 
 test "the legend says that a kind is giving up just when its own climb is too much for it" {
-  slope = each(meadow(), terrain.generate(1))
+  // On the last of these, an elder's climb is too much by less than one percent.
+  slope = each(meadow(), terrain.generate(1), terrain.generate(29665))
   for row, kind in Kind.all {
     climb = Survey(slope).cheapest_route(kind.costs, slope.trailhead, slope.viewpoint)
     meaning = Lens.routes.legend(slope)[row].meaning
