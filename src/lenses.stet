@@ -59,10 +59,10 @@ pub fn Lens.legend(self, slope: Slope) -> List<LegendEntry> {
       survey = Survey(slope)
       Kind.all.map(kind => {
         route = survey.cheapest_route(kind.costs, slope.trailhead, slope.viewpoint)
-        strain = route.sum(stride => stride.effort) * 100 / kind.patience
+        effort = route.sum(stride => stride.effort)
         LegendEntry {
           sample: tiles.walker(kind, ' '),
-          meaning: "{kind.name.pad_end(6)} {mood(strain)}",
+          meaning: "{kind.name.pad_end(6)} {outlook(kind, effort)}",
         }
       }) + [LegendEntry { sample: shared_route, meaning: "most walkers" }]
     }
@@ -76,7 +76,14 @@ pub fn Lens.legend(self, slope: Slope) -> List<LegendEntry> {
   }
 }
 
-// How a kind of walker finds a climb that takes this percentage of their usual patience.
+// How a kind of walker finds a climb that takes this much effort.
+fn outlook(kind: Kind, effort: Size) -> Str {
+  claim (result == "giving up") == (effort > kind.patience)
+
+  mood(effort * 100 / kind.patience)
+}
+
+// `strain` is the percentage of their usual patience that the climb takes.
 table mood(strain: Int) -> Str {
   0..=69   => "at ease"
   70..=84  => "puffing"
