@@ -80,7 +80,7 @@ pub fn Lens.legend(self, slope: Slope) -> List<LegendEntry> {
 fn outlook(kind: Kind, effort: Size) -> Str {
   claim (result == "giving up") == (effort > kind.patience)
 
-  mood(effort * 100 / kind.patience)
+  mood((effort * 100).ceil_div(kind.patience))
 }
 
 // `strain` is the percentage of their usual patience that the climb takes.
