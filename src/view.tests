@@ -67,6 +67,14 @@ test "the screen gives the state of the square at the cursor, and what each job 
   expect player.press("s").contains("3 workdays, {18 - depth / 15} h left")
 }
 
+test "the trail at the trailhead is flagged when it needs mending" {
+  set_time_limit(120s)
+  var player = Player()
+  player.app = App.new(0)
+  expect player.press("\rf".repeat(5)).contains("[] trailhead · trail, 23% sound")
+  expect player.press("k").contains("P!")
+}
+
 test "the screen says why a job was refused, until the cursor moves" {
   var player = Player()
   expect player.press("b").contains("have to stay open")
