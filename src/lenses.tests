@@ -12,6 +12,19 @@ test "a structure is flagged just when it's below 35%" {
   expect Lens.land.map(slope)[spot].mark == if condition < 35 { "/!" } else { "//" }
 }
 
+test "the land flags every structure that needs mending, and nothing else" (
+  seed: Int,
+  built: [Work; 3],
+  anywhere: Spot,
+) {
+  var slope = terrain.generate(seed)
+  for i, here in [slope.trailhead, slope.viewpoint, anywhere] { slope.plots[here].work = built[i] }
+  for here, tile in Lens.land.map(slope) {
+    needs_mending = slope.plots[here].work is some(work) and work.condition < 35
+    expect tile.mark.ends_with("!") == needs_mending
+  }
+}
+
 test "the land, the footfalls and the moved soil are each marked where they belong" {
   var slope = meadow()
   slope.plots[below].footfalls = 20
