@@ -38,8 +38,8 @@ pub fn Lens.map(self, slope: Slope) -> List<Tile> {
     :soil => over_land(slope, spot => soil_tile(slope.ground.gain(spot)))
   }
 
-  squares[slope.trailhead] = tiles.trailhead
-  squares[slope.viewpoint] = tiles.viewpoint
+  squares[slope.trailhead] = tiles.landmark(tiles.trailhead, slope.plots[slope.trailhead])
+  squares[slope.viewpoint] = tiles.landmark(tiles.viewpoint, slope.plots[slope.viewpoint])
   squares
 }
 

@@ -2,7 +2,7 @@
 import colors { ColorSupport }
 import extra/tui { Color, Run, Style }
 import ./grid { Spot }
-import ./slope { Percent, Slope, Structure, Wear }
+import ./slope { Percent, Plot, Slope, Structure, Wear }
 import ./storm { Stream }
 import ./walkers { Kind }
 
@@ -115,6 +115,15 @@ fn ground_color(slope: Slope, spot: Spot) -> Rgb {
 
 const failing_condition = 35
 
+fn needs_mending(plot: Plot) -> Bool {
+  plot.work is some(work) and work.condition < failing_condition
+}
+
+// A landmark hides what's built on its square, but not that it's failing.
+pub fn landmark(tile: Tile, plot: Plot) -> Tile {
+  if needs_mending(plot) { tile.failing() } else { tile }
+}
+
 // The square as someone on the slope would see it. A structure fades into the ground as it decays,
 // until it's flagged as failing.
 pub fn land(slope: Slope, spot: Spot) -> Tile {
@@ -122,7 +131,7 @@ pub fn land(slope: Slope, spot: Spot) -> Tile {
   paper = ground_color(slope, spot)
   if plot.work is some(work) {
     tile = of_structure(work.structure)
-    if work.condition < failing_condition { return tile.failing() }
+    if needs_mending(plot) { return tile.failing() }
     return Tile { ..tile, paper: blend(paper, tile.paper, 30 + work.condition * 7 / 10) }
   }
 
