@@ -36,6 +36,13 @@ test "the land, the footfalls and the moved soil are each marked where they belo
   expect lens.map(slope)[spot].mark == upper and lens.map(slope)[below].mark == lower
 }
 
+test "bare ground that nobody has walked on isn't marked like a busy square" {
+  var slope = meadow()
+  slope.plots[spot].plants = 0
+  slope.plots[below].footfalls = 20
+  expect Lens.boots.map(slope)[spot].mark != Lens.boots.map(slope)[below].mark
+}
+
 test "the likely routes are each kind's own, going up and coming down" {
   slope = terrain.generate(each(1..4))
   kind = each(Kind.all)
