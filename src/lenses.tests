@@ -1,5 +1,5 @@
 import ./helpers { meadow }
-import ./slope { Work }
+import ./slope { Plot, Work }
 import ./terrain
 
 const spot = grid.at(5, 5)
@@ -41,6 +41,19 @@ test "bare ground that nobody has walked on isn't marked like a busy square" {
   slope.plots[spot].plants = 0
   slope.plots[below].footfalls = 20
   expect Lens.boots.map(slope)[spot].mark != Lens.boots.map(slope)[below].mark
+}
+
+test "no mark in a view's legend is also a mark of the land that shows through it" (
+  plot: Plot,
+  depth: u8,
+) {
+  var slope = meadow()
+  slope.plots[spot] = plot
+  _ = slope.ground.slide(spot, below, depth % 16)
+  mark = Lens.land.map(slope)[spot].mark
+  for lens in Lens.all.filter(each => each is not :land) {
+    expect not lens.legend(slope).any(entry => entry.sample.mark == mark)
+  }
 }
 
 test "the likely routes are each kind's own, going up and coming down" {
