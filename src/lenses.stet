@@ -130,7 +130,7 @@ fn Band.legend_entry(self, words: Str) -> LegendEntry {
 
 const footfall_bands = [
   band(1, ". ", 0x7a5aa0),
-  band(20, "::", 0xc85a8c),
+  band(20, "oo", 0xc85a8c),
   band(100, "**", 0xff8c50),
   band(400, "@@", 0xffe680),
 ]

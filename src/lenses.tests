@@ -31,7 +31,7 @@ test "the land, the footfalls and the moved soil are each marked where they belo
   slope.plots[below].plants = 50
   _ = slope.ground.slide(spot, below, 8)
   (lens, upper, lower) =
-    each((Lens.land, `\/`, ".."), (Lens.boots, `\/`, "::"), (Lens.soil, "--", "++"))
+    each((Lens.land, `\/`, ".."), (Lens.boots, `\/`, "oo"), (Lens.soil, "--", "++"))
 
   expect lens.map(slope)[spot].mark == upper and lens.map(slope)[below].mark == lower
 }
