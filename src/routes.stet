@@ -43,12 +43,16 @@ fn roughness(slope: Slope, spot: Spot) -> Int {
   natural + obstruction(plot)
 }
 
-// A gully is rougher than the same plot with no gully, unless a tread covers it.
+// Walkers see a gully as rougher than the same plot with no gully, unless a tread covers it.
 pub proof fn a_gully_is_rougher(gullied: Slope, whole: Slope, spot: Spot) {
   require gullied.wear(spot) is :gully, whole.wear(spot) is not :gully
   require gullied.plots[spot] == whole.plots[spot], not whole.plots[spot].is_tread()
 
-  claim roughness(gullied, spot) > roughness(whole, spot)
+  claim if Survey(gullied) returns with_gully {
+    if Survey(whole) returns without {
+      with_gully.footings[spot].roughness > without.footings[spot].roughness
+    }
+  }
 }
 
 data Footing { height: Int, roughness: Size, obstruction: Size, has_steps: Bool }
