@@ -39,7 +39,7 @@ pub type Game {
   claim @crew.workdays == @date.month().workdays
 
   // Nobody is on the slope while the crew works or the rain falls.
-  claim @phase is :walking or @crowd.has_left()
+  claim @phase is :walking or (@crowd.climbing.is_empty() and @crowd.descending.is_empty())
 
   // Each month begins with a record of the tally, and its visitors set out once each.
   claim @tallies.size == @date.index + 1

@@ -129,6 +129,13 @@ fn Crowd.turn_around(edit self, slope: Slope) {
   claim @reached_top
     == old @reached_top + (old @climbing).count(walker => walker.spot == slope.viewpoint)
   claim @set_out == old @set_out
+  claim (old @descending).is_prefix_of(@descending)
+  claim every earlier in old @climbing {
+    @climbing.has(earlier) or earlier.spot == slope.trailhead or any walker in @descending {
+      walker.visitor == earlier.visitor and not walker.ahead.is_empty()
+    }
+  }
+
   claim every walker in @climbing { (old @climbing).has(walker) and not walker.ahead.is_empty() }
   claim if Survey(slope) returns survey {
     every walker in @descending {
@@ -174,6 +181,16 @@ pub fn Crowd.step(edit self, edit slope: Slope) {
             or earlier.has_just_turned(old @climbing, survey, (old slope).trailhead))
       }
     }
+  }
+
+  // Nobody vanishes on turning around, or on the way down.
+  claim every earlier in old @climbing {
+    earlier.spot == (old slope).trailhead
+      or any walker in @climbing + @descending { walker.visitor == earlier.visitor }
+  }
+
+  claim every earlier in old @descending {
+    earlier.ahead.is_empty() or any walker in @descending { walker.is_a_stride_past(earlier) }
   }
 
   // Boots kill plants wherever they land, and move no soil.
