@@ -3,6 +3,9 @@
 ## Open questions
 - SPEC.md gives the game no end and no way to win. For now it goes on for as many seasons as the player likes, and each season is judged by three goals, which are below.
 - SPEC.md doesn't ask for saved games, so there are none, and the program touches no files.
+- Should `q` ask first while the terminal is too small? For now it quits at once, as that screen offers, and a game that's under way is lost. At full size it asks.
+- Should Enter ask before it opens the trail with no work done? For now it doesn't, so pressing it twice to close the season's report gives up all of April's workdays.
+- Should every mark show with 256 colors? For now a few come out in their background's color, such as `::` on about one bare square in eight, which then shows by its color alone.
 
 ## Rules that must always hold
 1. **No soil appears or vanishes.** Each whole unit that leaves a spot lands on another, or is counted as lost off the map.

@@ -29,20 +29,22 @@ Each item ends with where its proof stops.
 
 - **No soil appears or vanishes.** What's on the map, plus what's counted as lost, is what there was at the start. Splitting that loss into months and seasons is only tested.
 - **Each unit of soil only moves downhill.** The ground only changes by moves that put soil lower down on a neighboring square, or off the bottom edge, and no altitude ever has more soil above it than it had. Water only runs to a lower neighbor or off that edge. The crew and the walkers move no soil. That a storm moves any, and how much, is only tested.
-- **Walkers please themselves.** On setting out, and again on turning around, a walker chooses an unbroken route that no other route beats by their own costs, and then keeps to it. A stride costs the sum of its distance, steepness and roughness, each by the walker's own weight. Between squares that are otherwise alike, going down never costs more than going up, and it costs less if they differ by a meter. How high and how rough each square seems to a walker is only tested, but for the rule on gullies below.
+- **Walkers please themselves.** On setting out, and again on turning around, a walker chooses an unbroken route that no other route beats by their own costs, and then keeps to it, without vanishing partway. A stride costs the sum of its distance, steepness and roughness, each by the walker's own weight. Between squares that are otherwise alike, going down never costs more than going up, and it costs less if they differ by a meter. How high and how rough each square seems to a walker is only tested, but for the rule on gullies below.
 - **Every walker is counted once.** Each month's tally has as many walkers as were forecast, as reaching the top or as turning back. Just those who stand at the viewpoint are counted as reaching it. Nobody is on the slope while the crew works or the rain falls. That the rest turn back just when their patience runs out is only tested.
+- **The view of likely routes says "giving up"** just when a climb takes more than that kind of walker's usual patience. Adding up the climb is only tested.
 - **The crew never works more hours than its month has,** which is two to four workdays. A job takes the time that's quoted for it and changes only its own square, and one that's refused changes nothing. The quotes themselves, and which jobs make no sense, are only tested.
 - **Boots kill plants, bare ground sheds water and gullies are rough.**
   - Each square that a walker steps on loses plants, if it has any.
   - Ground with fewer plants never sheds less of the rain that falls on it, and bare ground sheds more than twice as much as a meadow. Where neither has a drain, it also sheds more in all when the same water runs onto both. Adding that up down the slope is only tested.
   - A gully is rougher than the same square without one, unless a tread covers it. That this is enough to drive walkers onto fresh ground is only tested.
 
-The claims share some definitions with the code, and those are only tested: which squares touch and how far apart they are, what a diagonal stride has to push past, and what counts as bare, a meadow or a gully.
+The claims share some definitions with the code, and those are only tested: which squares touch and how far apart they are, which are on the bottom edge, what a diagonal stride has to push past, and what counts as bare, a meadow or a gully.
 
 The proofs are about calls that return. That the search finds a route, that a month ends and that nothing panics are only tested, and indexes and overflow are checked at run time wherever the compiler can't rule them out.
 
 ## What's only tested
 - Shortcuts become gullies, and steps, drains and brush do their jobs. Plants grow back, structures decay and drains silt up.
 - The same seed and the same jobs give the same game, however much is watched, skipped or undone. Generated keys are compared with a replay that has no interface.
-- Crowds grow with the seasons, and the goals are judged rightly and can be met.
-- The screen and the keys. Over two seasons on one slope, the tallies in the sidebar, the news, the season's report and the farewell are compared with ones that are counted afresh. The maps are checked by their marks, and their colors hardly at all.
+- No pine or boulder hinders the old trail, on generated slopes.
+- Crowds grow with the seasons, and the goals are judged rightly. That they can be met is tested on two slopes.
+- The screen and the keys. Over two seasons on one slope, the tallies in the sidebar, the news, the season's report and the farewell are compared with ones that are counted afresh. The maps are checked by their marks, and the report's by their colors too. Other colors are hardly tested.
