@@ -5,8 +5,8 @@ import ./view
 
 pub data Player { app: App, session: ui.Session }
 
-pub fn Player.new() -> Player {
-  Player { app: App.new(1), session: ui.Session.new((80, 24)) }
+pub fn Player.new(seed: Int = 1) -> Player {
+  Player { app: App.new(seed), session: ui.Session.new((80, 24)) }
 }
 
 // Types the keys, and returns the text on the screen.
@@ -18,5 +18,11 @@ pub fn Player.press(edit self, keys: Str) -> ignorable Text {
 // Lets time pass, with no key pressed.
 pub fn Player.watch(edit self, time: Duration) {
   @session.advance(time)
+  @press("")
+}
+
+// Resizes the terminal, and returns the text on the screen.
+pub fn Player.resize(edit self, size: (Int, Int)) -> ignorable Text {
+  @session.resize(size)
   @press("")
 }
