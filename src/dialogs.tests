@@ -1,3 +1,4 @@
+import ./game { Game }
 import ./player { Player }
 
 const full = (80, 24)
@@ -32,4 +33,61 @@ test "before a game has begun, q quits at once at any size" {
   player.resize(each(small, full))
   player.press("q")
   expect player.session.has_quit()
+}
+
+// The steps that lead from one kind of screen to another.
+table Step | keys: Str | size: (Int, Int)? {
+  work     | "d"       | none
+  refused  | "b"       | none
+  undo     | "u"       | none
+  enter    | "\r"      | none
+  skip     | "f"       | none
+  help     | "?"       | none
+  quit     | "q"       | none
+  yes      | "y"       | none
+  no       | "n"       | none
+  escape   | "\x1b"    | none
+  narrow   | ""        | (79, 24)
+  shorten  | ""        | (80, 23)
+  grow     | ""        | full
+}
+
+type Steps = List<Step> where it.size <= 20
+
+// Takes the steps, and stops short of one that would quit.
+fn after_steps(steps: [Step]) -> Player {
+  var player = Player()
+  for step in steps {
+    var next = copy player
+    if step.size is some(size) { next.resize(size) } else { next.press(step.keys) }
+    if next.session.has_quit() { break }
+    player = next
+  }
+
+  player
+}
+
+// Tries each key that the screen listens for, and passes on the player that it leaves.
+fn for_each_key(player: Player, check: fn(tui.Key, Player)) {
+  for event in player.session.active_events() {
+    :key(key, _) = event else continue
+    var next = copy player
+    next.session.send_event(event)
+    next.press("")
+    check(key, next)
+  }
+}
+
+test "on any screen, a game that has begun ends just when the player is asked and agrees" (
+  steps: Steps,
+) {
+  set_time_limit(120s)
+  opening: List<Step> = if each(true, false) { [:work] } else { [:enter, :yes] }
+  var player = after_steps(opening + steps)
+  if player.app.game == Game(1) { return }
+
+  was_asked = asks_to_quit(player.press(""))
+  for_each_key(player, (key, next) => {
+    expect next.session.has_quit() == (was_asked and key is :char('y' | 'q'))
+  })
 }
