@@ -3,7 +3,6 @@
 ## Open questions
 - SPEC.md gives the game no end and no way to win. For now it goes on for as many seasons as the player likes, and each season is judged by three goals, which are below.
 - SPEC.md doesn't ask for saved games, so there are none, and the program touches no files.
-- Should `q` ask first while the terminal is too small? For now it quits at once, as that screen offers, and a game that's under way is lost. At full size it asks.
 - Should Enter ask before it opens the trail with no work done? For now it doesn't, so pressing it twice to close the season's report gives up all of April's workdays.
 - Should every mark show with 256 colors? For now a few come out in their background's color, such as `::` on about one bare square in eight, which then shows by its color alone.
 
@@ -15,6 +14,7 @@
 5. **The crew can't work more hours than the month has,** and a job that's refused costs nothing and changes nothing.
 6. **Shortcuts become channels.** Boots kill plants, bare ground sheds more water than green ground, and a gully drives walkers onto fresh ground.
 7. **The same seed and the same work give the same result,** whether a month is watched or skipped.
+8. **Nothing is thrown away unasked.** Short of Ctrl-C, no key ends a game that has begun until the player has been asked and has agreed.
 
 ## Other rules
 - A unit of soil is a layer 1 cm deep on one 3 m square. Soil leaves only by the bottom edge, and a gully stops at bedrock.
@@ -30,3 +30,5 @@
 - Each month has one storm, after its walkers have left. Nothing happens in winter. Crowds grow each season, until they've doubled in the sixth.
 - A season's goals are that nine walkers in ten reach the top, that at most a quarter as much soil is lost as with no crew (50 units are always allowed), and that at most half as many squares are gullies.
 - The month stands still while a dialog is open or the terminal is too small.
+- A game has begun once the trail has been opened, or while there's a job that hasn't been taken back. Until then, `q` quits at once.
+- When asked about quitting, `y` or `q` quits, and `n` or Esc stays, with everything as it was, including any open dialog. The question stays open through a resize. In a terminal that's too small it reads "Quit? y/n. The game isn't saved.", wrapped, with as much shown as fits.

@@ -5,13 +5,15 @@ import ./game { Game }
 import ./grid { Spot }
 import ./lenses { Lens }
 
-pub type Dialog = help | season_report | confirm_quit
+pub type Dialog = help | season_report
 
 pub data App {
   game: Game,
   // The same slope, walkers and weather, with no work ever done.
   untended: Game,
   dialog: Dialog? = none,
+  // This question hides `dialog`, which comes back if the player stays.
+  is_asking_to_quit: Bool = false,
   cursor: Spot,
   lens: Lens = :land,
   palette: ColorSupport = :true_color,

@@ -40,9 +40,7 @@ pub fn handle(edit app: App) {
   }
 
   if ui.is_pressed(:char('?')) { app.dialog = :help }
-  if ui.is_pressed(:char('q')) {
-    if app.has_begun() { app.dialog = :confirm_quit } else { ui.quit() }
-  }
+  handle_quit(edit app)
 
   match app.game.phase {
     :working => handle_work(edit app)
@@ -52,6 +50,12 @@ pub fn handle(edit app: App) {
 
   // This isn't Enter, or a press that came a moment late would waste the next month's workdays.
   if app.game.phase is not :working and ui.is_pressed(:char('f')) { app.finish_month() }
+}
+
+pub fn handle_quit(edit app: App) {
+  if ui.is_pressed(:char('q')) {
+    if app.has_begun() { app.is_asking_to_quit = true } else { ui.quit() }
+  }
 }
 
 fn handle_work(edit app: App) {

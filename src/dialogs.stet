@@ -19,12 +19,32 @@ pub fn show(edit app: App, dialog: Dialog) {
         offer_to_close(edit app)
       })
     }
-    :confirm_quit => ui.dialog("quit", "Leave the slope?", () => {
-      ui.label("The game isn't saved.")
-      if ui.is_pressed(:char('y'), help: "quit") or ui.is_pressed(:char('q')) { ui.quit() }
-      if ui.is_pressed(:char('n'), help: "stay") or ui.is_pressed(:escape) { app.dialog = none }
-      ui.key_help()
-    })
+  }
+}
+
+pub fn ask_to_quit(edit app: App) {
+  ui.dialog("quit", "Leave the slope?", () => {
+    ui.label("The game isn't saved.")
+    quit_or_stay(edit app)
+    ui.key_help()
+  })
+}
+
+// For a terminal that's too small. `ui.text` would give up some of the room to an ellipsis.
+pub fn ask_to_quit_briefly(edit app: App) {
+  ui.canvas((edit frame) => {
+    for y, row in tui.wrap([Run { text: "Quit? y/n. The game isn't saved." }], frame.columns) {
+      frame.put_row(0, y, row)
+    }
+  })
+
+  quit_or_stay(edit app)
+}
+
+fn quit_or_stay(edit app: App) {
+  if ui.is_pressed(:char('y'), help: "quit") or ui.is_pressed(:char('q')) { ui.quit() }
+  if ui.is_pressed(:char('n'), help: "stay") or ui.is_pressed(:escape) {
+    app.is_asking_to_quit = false
   }
 }
 

@@ -35,6 +35,49 @@ test "before a game has begun, q quits at once at any size" {
   expect player.session.has_quit()
 }
 
+test "the question about quitting stays open as the terminal shrinks, and can be answered there" {
+  var player = Player()
+  player.press("dq")
+  expect player.resize(small).contains(short_question)
+  player.resize(each(small, (1, 1), (0, 0)))
+  player.press("nq")
+  expect not player.session.has_quit()
+  player.press(each("y", "q"))
+  expect player.session.has_quit()
+}
+
+test "a small terminal shows as much of the question as it has room for" {
+  (size, shown) = each(
+    ((32, 1), "Quit? y/n. The game isn't saved."),
+    ((20, 2), "Quit? y/n. The game|isn't saved."),
+    ((6, 6), "Quit?|y/n.|The|game|isn't|saved."),
+    ((12, 2), "Quit? y/n.|The game"),
+    ((10, 1), "Quit? y/n."),
+    ((5, 1), "Quit?"),
+    ((1, 1), "Q"),
+  )
+
+  var player = Player()
+  player.press("d")
+  player.resize(size)
+  expect player.press("q").lines().join("|") == shown
+}
+
+test "after staying, everything is as it was, with whatever was open" {
+  set_time_limit(120s)
+  var player = Player()
+  screen = player.press(each("d ", "db", "d?", "d\r", "\rf".repeat(7)))
+  before = player.app
+  player.resize(small)
+  player.press("qd\r?f")
+  if each(true, false) { player.resize(full) }
+  player.watch(10s)
+  expect asks_to_quit(player.press("d\r?f"))
+
+  player.press(each("n", "\x1b"))
+  expect player.resize(full) == screen and player.app == before
+}
+
 // The steps that lead from one kind of screen to another.
 table Step | keys: Str | size: (Int, Int)? {
   work     | "d"       | none

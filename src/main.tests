@@ -46,6 +46,18 @@ test "the map and the tally are left on the terminal" {
   expect Stdout.out.contains("Slope 42 in May, season 1") and Stdout.out.contains("Your crew: ")
 }
 
+test "quitting from a small terminal asks first, and leaves the map and the tally" {
+  run_as_written()
+  Env.arguments = ["3"]
+  Stdin.after(1s, "d")
+  Terminal.after(2s, 60, 20)
+  Stdin.after(3s, "q")
+  if each(true, false) { Terminal.after(4s, 80, 24) }
+  Stdin.after(5s, "y")
+  expect main() == 0 and Stdout.out.contains("y/n.")
+  expect Stdout.out.contains("Slope 3 in April, season 1") and Stdout.out.contains("Your crew: ")
+}
+
 test "a seed that isn't a number is refused" {
   Env.arguments = ["steep"]
   Terminal.attached = false

@@ -18,18 +18,30 @@ const dim = Style { dim: true }
 pub fn show(edit app: App) {
   ui.with_size((columns, rows) => {
     if columns < screen_columns or rows < screen_rows {
-      ui.text("Make the terminal at least {screen_columns} by {screen_rows}, or press q to quit.")
-      if ui.is_pressed(:char('q')) { ui.quit() }
+      too_small(edit app)
       return
     }
 
     // The month stands still while a dialog is open.
-    if app.dialog is none { controls.handle(edit app) }
+    if app.dialog is none and not app.is_asking_to_quit { controls.handle(edit app) }
 
     margins = ((columns - screen_columns) / 2, (rows - screen_rows) / 2)
     ui.column(padding: margins, () => screen(app))
-    if app.dialog is some(dialog) { dialogs.show(edit app, dialog) }
+    if app.is_asking_to_quit {
+      dialogs.ask_to_quit(edit app)
+    } else if app.dialog is some(dialog) {
+      dialogs.show(edit app, dialog)
+    }
   })
+}
+
+fn too_small(edit app: App) {
+  if app.is_asking_to_quit {
+    dialogs.ask_to_quit_briefly(edit app)
+  } else {
+    ui.text("Make the terminal at least {screen_columns} by {screen_rows}, or press q to quit.")
+    controls.handle_quit(edit app)
+  }
 }
 
 fn screen(app: App) {
