@@ -1,10 +1,11 @@
-import ./game { Game }
+import ./game { Game, Tally }
 import ./player { Player }
 
 const full = (80, 24)
 const small = (60, 20)
 
 const short_question = "Quit? y/n. The game isn't saved."
+const trail_question = "Open the trail with no work done?"
 
 fn asks_to_quit(screen: Str) -> Bool {
   screen.contains("Leave the slope?") or screen.contains(short_question)
@@ -76,6 +77,47 @@ test "after staying, everything is as it was, with whatever was open" {
 
   player.press(each("n", "\x1b"))
   expect player.resize(full) == screen and player.app == before
+}
+
+test "Enter asks before it opens the trail with no work done, however long it's held" {
+  var player = Player()
+  var screen = player.press("\r")
+  expect screen.contains(trail_question) and screen.contains("32 hours")
+  expect screen.contains("y open the trail") and screen.contains("n back to work")
+  expect player.press("\r\r\r\r\rd") == screen
+
+  screen = player.press("n")
+  expect screen.contains("April, season 1") and screen.contains("32 h left")
+  expect not screen.contains(trail_question) and player.app.game == Game(1)
+
+  expect player.press("\ryf").contains("May, season 1")
+  expect player.app.game.tally() == Tally { reached_top: 11, turned_back: 1, soil_lost: 17 }
+  expect player.app.game.slope.gully_count() == 0
+}
+
+test "a job that was refused or undone isn't work, but one hour is" {
+  var player = Player()
+  expect player.press("bdu\r").contains(trail_question)
+  player.press("\x1b")
+  expect not player.press("x\r").contains(trail_question)
+  expect player.app.game.crew.hours_worked == 1 and player.app.game.phase is :walking
+}
+
+test "Enter too many times at the season's report doesn't give up April" {
+  set_time_limit(120s)
+  var player = Player()
+  season_report = player.press("\ryf".repeat(7))
+  for row in ["Reached top 175", "Turned back 23", "Soil lost 386", "Gullies 37"] {
+    expect season_report.words().list().join(" ").contains("{row} {row} ")
+  }
+
+  player.resize(small)
+  player.press("qn")
+  expect player.resize(full) == season_report
+
+  screen = player.press("\r\r\rn")
+  expect screen.contains("April, season 2") and screen.contains("32 h left")
+  expect player.app.game.phase is :working and player.app.game.crowd.has_left()
 }
 
 // The steps that lead from one kind of screen to another.
