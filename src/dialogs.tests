@@ -176,3 +176,19 @@ test "on any screen, a game that has begun ends just when the player is asked an
     expect next.session.has_quit() == (was_asked and key is :char('y' | 'q'))
   })
 }
+
+test "on any screen, a whole month is given up just when the player is asked and agrees" (
+  steps: Steps,
+) {
+  set_time_limit(120s)
+  opening: List<Step> = if each(true, false) { [] } else { [:work, :enter, :skip] }
+  var player = after_steps(opening + steps)
+  game = player.app.game
+  if game.phase is not :working or not player.app.undo_stack.is_empty() { return }
+
+  was_asked = player.press("").contains(trail_question)
+  for_each_key(player, (key, next) => {
+    is_given_up = next.app.game.phase is not :working or next.app.game.date != game.date
+    expect is_given_up == (was_asked and key is :char('y'))
+  })
+}
