@@ -18,7 +18,7 @@ It needs a terminal of at least 80 by 24, and looks best in true color. The game
 | Space | Start or stop repeating the last job as you move |
 | `u` | Take back one of this month's jobs |
 | Tab, `v` | See likely routes, where rain runs, footfalls or moved soil |
-| Enter | Open the trail for the month |
+| Enter | Open the trail for the month. With no work done it asks first: `y` opens it, and `n` goes back |
 | `f` | Skip to the end of the month |
 | `?`, `q` | Help, quit |
 

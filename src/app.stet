@@ -5,7 +5,7 @@ import ./game { Game }
 import ./grid { Spot }
 import ./lenses { Lens }
 
-pub type Dialog = help | season_report
+pub type Dialog = help | season_report | confirm_no_work
 
 pub data App {
   game: Game,
@@ -55,8 +55,14 @@ pub fn App.undo(edit self) {
   @game = before.value
 }
 
+// Opens the trail, or asks first if that would give up all of the month's workdays.
+pub fn App.finish_work(edit self) {
+  if @game.crew.hours_worked == 0 { @dialog = :confirm_no_work } else { @open_trail() }
+}
+
 // Sends the crew home, and lets the walkers come.
 pub fn App.open_trail(edit self) {
+  @dialog = none
   @undo_stack.clear()
   @is_repeating = false
   @refusal = none

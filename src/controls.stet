@@ -48,7 +48,7 @@ pub fn handle(edit app: App) {
     :raining(_) => if ui.every("downpour", downpour_time) { app.advance() }
   }
 
-  // This isn't Enter, or a press that came a moment late would waste the next month's workdays.
+  // This isn't Enter, or a press that came a moment late would offer to skip next month's work.
   if app.game.phase is not :working and ui.is_pressed(:char('f')) { app.finish_month() }
 }
 
@@ -66,7 +66,7 @@ fn handle_work(edit app: App) {
   if ui.is_pressed(:char(' ')) { app.is_repeating = not app.is_repeating }
   if ui.is_pressed(:escape) { app.is_repeating = false }
   if ui.is_pressed(:char('u')) { app.undo() }
-  if ui.is_pressed(:enter) { app.open_trail() }
+  if ui.is_pressed(:enter) { app.finish_work() }
 }
 
 // The keys that are worth a reminder just now, and what each does.

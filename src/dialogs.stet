@@ -19,6 +19,19 @@ pub fn show(edit app: App, dialog: Dialog) {
         offer_to_close(edit app)
       })
     }
+    :confirm_no_work => ui.dialog("no work", "Open the trail with no work done?", () => {
+      ui.label("This month's {app.game.crew.hours_left()} hours would be lost.")
+
+      // Enter isn't an answer, so that holding it down can't spend a month.
+      if ui.is_pressed(:char('y'), help: "open the trail") { app.open_trail() }
+      if ui.is_pressed(:char('n'), help: "back to work")
+          or ui.is_pressed(:escape)
+          or ui.is_pressed(:char('q')) {
+        app.dialog = none
+      }
+
+      ui.key_help()
+    })
   }
 }
 
@@ -77,6 +90,7 @@ const keys = """
   u             Take back one of this month's jobs.
   Tab           See the routes, the water, the footfalls or the soil.
   Enter         Open the trail for the month. Unused hours are lost.
+                With no work done, it asks first.
   f             Skip to the end of the month.
   """
 

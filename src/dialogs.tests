@@ -67,7 +67,7 @@ test "a small terminal shows as much of the question as it has room for" {
 test "after staying, everything is as it was, with whatever was open" {
   set_time_limit(120s)
   var player = Player()
-  screen = player.press(each("d ", "db", "d?", "d\r", "\rf".repeat(7)))
+  screen = player.press(each("d ", "db", "d?", "d\r", "\ryf\r", "\ryf".repeat(7)))
   before = player.app
   player.resize(small)
   player.press("qd\r?f")
@@ -118,6 +118,25 @@ test "Enter too many times at the season's report doesn't give up April" {
   screen = player.press("\r\r\rn")
   expect screen.contains("April, season 2") and screen.contains("32 h left")
   expect player.app.game.phase is :working and player.app.game.crowd.has_left()
+}
+
+test "the question is asked in every month, and names that month's hours" {
+  set_time_limit(120s)
+  var player = Player()
+  for hours in [32, 24, 24, 16, 16, 24, 24] {
+    expect player.press("\r").contains("This month's {hours} hours would be lost.")
+    player.press("yf")
+  }
+}
+
+test "other keys do nothing at that question, and going back to work changes nothing" {
+  var player = Player()
+  screen = player.press("b ")
+  before = player.app
+  question = player.press("\r")
+  expect player.press("\rtsdbxu hjkl7913\tvV?fY") == question
+  expect player.press(each("n", "\x1b", "q")) == screen
+  expect player.app == before and not player.session.has_quit()
 }
 
 // The steps that lead from one kind of screen to another.

@@ -146,7 +146,7 @@ test "with no color, the report inks half a character for each worn square" {
   set_time_limit(120s)
   var player = Player()
   player.app.palette = :no_color
-  screen = player.press("\rf".repeat(7))
+  screen = player.press("\ryf".repeat(7))
   maps = screen.lines().filter_map(line => line.split_text("│").get(1)).join("")
   slope = player.app.game.slope
   worn = grid.spots.count(spot => slope.wear(spot) is not :meadow)

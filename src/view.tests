@@ -50,7 +50,7 @@ test "a job's key does it at the cursor, and u takes it back" {
 test "the screen gives the state of the square at the cursor, and what each job would take there" {
   set_time_limit(120s)
   var player = Player()
-  player.press("\rf".repeat(6))
+  player.press("\ryf".repeat(6))
   slope = player.app.game.slope
   spot = grid.spots
       .filter(each => slope.plots[each].work is none)
@@ -71,7 +71,7 @@ test "the trail at the trailhead is flagged when it needs mending" {
   set_time_limit(120s)
   var player = Player()
   player.app = App.new(0)
-  expect player.press("\rf".repeat(5)).contains("[] trailhead · trail, 23% sound")
+  expect player.press("\ryf".repeat(5)).contains("[] trailhead · trail, 23% sound")
   expect player.press("k").contains("P!")
 }
 
@@ -114,7 +114,7 @@ test "a month comes out the same whether it's watched or skipped" {
 
 test "Tab goes around the views, and looking changes nothing" {
   var player = Player()
-  player.press("\rf")
+  player.press("\ryf")
   game = player.app.game
   for title in ["Likely routes", "Where rain runs", "All footfalls", "Soil moved", "The land"] {
     text = player.press("\t")
@@ -138,8 +138,8 @@ test "the likely routes change as soon as brush is laid across a shortcut" {
 test "a crew that does nothing ends the season level with no crew" {
   set_time_limit(120s)
   var player = Player()
-  expect not player.press("\rf".repeat(6)).contains("is over")
-  text = player.press("\rf")
+  expect not player.press("\ryf".repeat(6)).contains("is over")
+  text = player.press("\ryf")
   expect text.contains("Season 1 is over") and text.count("missed") == 3 and not text.contains("…")
   expect player.app.game == player.app.untended
 
@@ -153,7 +153,7 @@ test "the crew's work never reaches the slope with no crew, which keeps to the s
   var player = Player(), alone = App.new(1).game
   player.press(each("kb hhjj", "s kkkk"))
   for _ in 0..2 {
-    player.press("\rf")
+    player.press("\ryf")
     alone.finish_month()
     expect player.app.untended == alone and player.app.game != alone
     expect player.app.game.forecast == alone.forecast
@@ -162,8 +162,9 @@ test "the crew's work never reaches the slope with no crew, which keeps to the s
 
 test "the help fits on the screen, and holds up the month while it's open" {
   var player = Player()
-  text = player.press("\r?")
+  text = player.press("\ry?")
   expect text.contains("Boots kill plants")
+    and text.contains("With no work done, it asks first.")
     and text.contains("Press Enter")
     and not text.contains("…")
 
@@ -175,7 +176,7 @@ test "the help fits on the screen, and holds up the month while it's open" {
 
 test "the month stands still while the terminal is too small, or it asks about quitting" {
   var player = Player()
-  player.press("\r")
+  player.press("\ry")
   paused = player.app.game
   if each(true, false) { player.session.resize((79, 24)) } else { player.press("q") }
   player.press("")
@@ -190,7 +191,7 @@ test "the month stands still while the terminal is too small, or it asks about q
 
 test "q asks first if there's anything to lose" {
   var player = Player()
-  expect player.press("{each("d", "\r", "\rf")}q").contains("Leave the slope?")
+  expect player.press("{each("d", "\ry", "\ryf")}q").contains("Leave the slope?")
   expect not player.press("n").contains("Leave the slope?") and not player.session.has_quit()
   player.press("qy")
   expect player.session.has_quit()
@@ -212,7 +213,7 @@ test "whatever keys are pressed, the two slopes keep to one month" (choices: Cho
   }
 }
 
-type Action = move(u8) | work(Job) | undo | look
+type Action = move(u8) | work(Job) | undo | look | hesitate
 type Actions = List<Action> where it.size <= 20
 
 // What a player does in a month, and how many of its strides they watch before they skip the rest.
@@ -244,6 +245,7 @@ test "a game depends only on its seed, and the jobs that weren't refused or undo
       match action {
         :move(digit) => player.press("{digit % 9 + 1}")
         :look => player.press("\t")
+        :hesitate => if kept.is_empty() { player.press("\rn") } else { player.press("qn") }
         :undo => {
           _ = kept.pop()
           player.press("u")
@@ -258,7 +260,7 @@ test "a game depends only on its seed, and the jobs that weren't refused or undo
       expect after_jobs(replay, kept) == player.app.game
     }
 
-    player.press("\r")
+    player.press(if kept.is_empty() { "\ry" } else { "\r" })
     for _ in 0..turn.watched % 16 { player.watch(50ms) }
     player.press("f")
 

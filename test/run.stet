@@ -31,7 +31,9 @@ fn main() {
   wait_for(terminal, edit screen, "29 h left")
   terminal.add("\r".bytes)
   wait_for(terminal, edit screen, "h↑")
-  terminal.add("f{"\rf".repeat(6)}".bytes)
+  terminal.add("f\r\r\r".bytes)
+  wait_for(terminal, edit screen, "24 hours would be lost")
+  terminal.add("n{"\ryf".repeat(6)}".bytes)
   wait_for(terminal, edit screen, "Season 1 is over")
   terminal.add("\rqy".bytes)
   wait_for(terminal, edit screen, "No crew: ")
