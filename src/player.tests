@@ -1,5 +1,6 @@
 // Plays the game with no terminal, for the tests of the interface.
 import extra/term_ui as ui
+import extra/tui
 import ./app { App }
 import ./view
 
@@ -12,7 +13,12 @@ pub fn Player.new(seed: Int = 1) -> Player {
 // Types the keys, and returns the text on the screen.
 pub fn Player.press(edit self, keys: Str) -> ignorable Text {
   @session.send_keys(keys)
-  @session.render((edit provider) => with ui.View = edit provider { view.show(edit @app) }).text()
+  @frame().text()
+}
+
+// The screen, with its colors.
+pub fn Player.frame(edit self) -> tui.Frame {
+  @session.render((edit provider) => with ui.View = edit provider { view.show(edit @app) })
 }
 
 // Lets time pass, with no key pressed.

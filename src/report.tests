@@ -167,6 +167,29 @@ fn report_maps(take app: App) -> List<List<(Char, Style)>> {
 // Says whether a mark's upper and lower halves are inked.
 fn inked_halves(mark: Char) -> (Bool, Bool) { (mark is '▀' | '█', mark is '▄' | '█') }
 
+// The color that a square has in a map that starts at the column `margin`.
+fn color_at(lines: [List<(Char, Style)>], margin: Int, spot: Spot) -> tui.Color {
+  (mark, style) = lines[grid.row(spot) / 2][margin + grid.column(spot)]
+  (upper, lower) = inked_halves(mark)
+  is_inked = if grid.row(spot) % 2 == 0 { upper } else { lower }
+  if is_inked { style.color } else { style.background }
+}
+
+test "with 256 colors, the report tells trampled squares from the meadows that share their place" {
+  set_time_limit(120s)
+  var player = Player(3)
+  player.app.palette = :ansi256
+  player.press("\ryf".repeat(7))
+  lines = report_maps(player.app)
+  slope = player.app.game.slope
+  for (worn, green) in [(grid.at(17, 14), grid.at(17, 15)), (grid.at(10, 17), grid.at(10, 16))] {
+    expect slope.wear(worn) is :trampled and slope.wear(green) is :meadow
+    for margin in [0, grid.columns + 2] {
+      expect color_at(lines, margin, worn) != color_at(lines, margin, green)
+    }
+  }
+}
+
 fn tended_season() -> Player {
   var player = Player()
   for _ in 0..7 {
