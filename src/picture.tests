@@ -1,5 +1,6 @@
 import ./lenses { Lens }
 import ./player { Player }
+import ./report
 
 fn with_256_colors(seed: Int) -> Player {
   var player = Player(seed)
@@ -38,4 +39,30 @@ test "with 256 colors, bare ground and a faded trail can be seen after a season 
     expect player.press("").contains(lens.title) and hidden_marks(player.frame()) == ""
     player.press("\t")
   }
+}
+
+fn expect_every_mark_to_show(edit player: Player) {
+  for _ in Lens.all {
+    player.press("\t")
+    expect hidden_marks(player.frame()) == ""
+  }
+}
+
+test "with 256 colors, nothing that's drawn in a month or on quitting is hidden" {
+  set_time_limit(120s)
+  var player = with_256_colors(each(0..4))
+  player.press("dkbks\rf".repeat(each(0, 3, 5)) + "?")
+  expect hidden_marks(player.frame()) == ""
+  player.press("\r")
+  expect_every_mark_to_show(edit player)
+
+  player.press("\ry")
+  while player.app.game.crowd.descending.is_empty() { player.app.advance() }
+  expect_every_mark_to_show(edit player)
+  while player.app.game.phase is not :raining(1) { player.app.advance() }
+  expect_every_mark_to_show(edit player)
+
+  var terminal = tui.Pane.new(80, 24, 0)
+  _ = terminal.push(report.farewell(player.app).replace("\n", "\r\n"))
+  expect terminal.frame(0).text().contains("★") and hidden_marks(terminal.frame(0)) == ""
 }

@@ -34,7 +34,17 @@ fn color(rgb: Rgb, palette: ColorSupport) -> Color {
   :numbered(u8(16 + 36 * red_level + 6 * green_level + blue_level))
 }
 
+// No two of the cube's colors are alike, though the other 40 repeat some of them.
+spec fn is_in_cube(shade: Color) -> Bool { shade is :numbered(16..=231) }
+
+pub spec fn shows_mark(style: Style) -> Bool {
+  is_in_cube(style.color) and is_in_cube(style.background) and style.color != style.background
+}
+
 pub fn Tile.style(self, palette: ColorSupport) -> Style {
+  // With 256 colors, no mark is hidden by its own background.
+  claim if palette is :ansi256 { shows_mark(result) }
+
   // With 16 colors, the ink and the paper may come out the same, so only one is used.
   if palette is :ansi16 {
     brighter = if brightness(@ink) > brightness(@paper) { @ink } else { @paper }
