@@ -3,7 +3,6 @@
 ## Open questions
 - SPEC.md gives the game no end and no way to win. For now it goes on for as many seasons as the player likes, and each season is judged by three goals, which are below.
 - SPEC.md doesn't ask for saved games, so there are none, and the program touches no files.
-- Should every mark show with 256 colors? For now a few come out in their background's color, such as `::` on about one bare square in eight, which then shows by its color alone.
 
 ## Rules that must always hold
 1. **No soil appears or vanishes.** Each whole unit that leaves a spot lands on another, or is counted as lost off the map.
@@ -14,6 +13,7 @@
 6. **Shortcuts become channels.** Boots kill plants, bare ground sheds more water than green ground, and a gully drives walkers onto fresh ground.
 7. **The same seed and the same work give the same result,** whether a month is watched or skipped, and however often the player is asked and goes back.
 8. **Nothing is thrown away unasked.** Short of Ctrl-C, no key ends a game that has begun, or gives up a whole month's workdays, until the player has been asked and has agreed.
+9. **With 256 colors, no mark is hidden by its own background,** whatever state its square is in. On the season's report, a worn square differs in color from an unworn one that shares its character, though two worn ones may match.
 
 ## Other rules
 - A unit of soil is a layer 1 cm deep on one 3 m square. Soil leaves only by the bottom edge, and a gully stops at bedrock.
@@ -32,3 +32,4 @@
 - A game has begun once the trail has been opened, or while there's a job that hasn't been taken back. Until then, `q` quits at once.
 - When asked about quitting, `y` or `q` quits, and `n` or Esc stays, with everything as it was, including any open dialog. The question stays open through a resize. In a terminal that's too small it reads "Quit? y/n. The game isn't saved.", wrapped, with as much shown as fits.
 - In any month with no hours worked, Enter asks before it opens the trail, and says how many hours would be lost. Jobs that were refused or undone aren't work. `y` opens the trail, and `n`, Esc or `q` goes back with nothing changed. Other keys do nothing there, Enter included.
+- With 256 colors, a mark that would match its background is drawn a shade lighter or darker. On the season's report, a worn square that would match its meadow takes the color that its wear has in the legend.

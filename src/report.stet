@@ -7,7 +7,7 @@ import ./calendar { Month }
 import ./game { Game, Tally }
 import ./grid { Spot }
 import ./lenses { Lens }
-import ./slope { Slope }
+import ./slope { Slope, Wear }
 import ./tiles { Tile }
 import ./wording
 
@@ -58,8 +58,8 @@ fn show_outcome(title: Str, game: Game, palette: ColorSupport) {
     ui.canvas(height: :fixed(grid.rows / 2), (edit frame) => {
       for y in 0..grid.rows / 2 {
         for x in 0..grid.columns {
-          tile = half_size(game.slope, grid.at(x, y * 2), grid.at(x, y * 2 + 1), palette)
-          frame.put(x, y, tile.mark, tile.style(palette))
+          run = half_size(game.slope, grid.at(x, y * 2), grid.at(x, y * 2 + 1), palette)
+          frame.put(x, y, run.text, run.style)
         }
       }
     })
@@ -72,16 +72,40 @@ fn show_outcome(title: Str, game: Game, palette: ColorSupport) {
 
 // Two squares in one character. Only worn ones are inked, so that the wear shows without color. If
 // both are worn, the lower one is drawn by the paper, provided that the terminal shows it.
-fn half_size(slope: Slope, upper: Spot, lower: Spot, palette: ColorSupport) -> Tile {
+fn half_size(slope: Slope, upper: Spot, lower: Spot, palette: ColorSupport) -> Run {
+  // With 256 colors, a worn square differs from an unworn one that shares its character.
+  claim if palette is :ansi256
+      and (slope.wear(upper) is :meadow) != (slope.wear(lower) is :meadow) {
+    tiles.shows_mark(result.style)
+      and result.text == if slope.wear(upper) is :meadow { "▄" } else { "▀" }
+  }
+
   shows_paper = palette is :ansi256 | :true_color
   above = tiles.land(slope, upper).paper
   below = tiles.land(slope, lower).paper
   match (slope.wear(upper), slope.wear(lower)) {
-    (:meadow, :meadow) => Tile { mark: " ", ink: above, paper: tiles.blend(above, below, 50) }
-    (:meadow, _) => Tile { mark: "▄", ink: below, paper: above }
-    (_, :meadow) => Tile { mark: "▀", ink: above, paper: below }
-    else => Tile { mark: if shows_paper { "▀" } else { "█" }, ink: above, paper: below }
+    (:meadow, :meadow) =>
+      Tile { mark: " ", ink: above, paper: tiles.blend(above, below, 50) }.run(palette)
+    (:meadow, wear) => on_meadow(Tile { mark: "▄", ink: below, paper: above }, wear, palette)
+    (wear, :meadow) => on_meadow(Tile { mark: "▀", ink: above, paper: below }, wear, palette)
+
+    // Two worn squares may match, which a tile wouldn't allow.
+    _ if shows_paper => Run {
+      text: "▀",
+      style: Style { color: tiles.color(above, palette), background: tiles.color(below, palette) },
+    }
+    else => Tile { mark: "█", ink: above, paper: below }.run(palette)
   }
+}
+
+// A worn square that would round to its meadow's green takes its color from the legend instead,
+// since another shade of green would still look like a meadow.
+fn on_meadow(take tile: Tile, wear: Wear, palette: ColorSupport) -> Run {
+  if palette is :ansi256 and tiles.color(tile.ink, palette) == tiles.color(tile.paper, palette) {
+    tile.ink = tiles.of_wear(wear).paper
+  }
+
+  tile.run(palette)
 }
 
 // The map of wear and the tally that stay on the terminal after the game.

@@ -186,8 +186,21 @@ test "with 256 colors, the report tells trampled squares from the meadows that s
     expect slope.wear(worn) is :trampled and slope.wear(green) is :meadow
     for margin in [0, grid.columns + 2] {
       expect color_at(lines, margin, worn) != color_at(lines, margin, green)
+      expect color_at(lines, margin, worn) == tiles.of_wear(:trampled).style(:ansi256).background
     }
   }
+}
+
+// A square has its color on the land, unless it's worn and that would lose it in a meadow.
+fn expected_color(slope: Slope, spot: Spot, palette: ColorSupport) -> tui.Color {
+  other = grid.at(grid.column(spot), grid.row(spot) ^ 1)
+  usual = tiles.land(slope, spot).style(palette).background
+  is_lost = palette is :ansi256
+    and slope.wear(spot) is not :meadow
+    and slope.wear(other) is :meadow
+    and usual == tiles.land(slope, other).style(palette).background
+
+  if is_lost { tiles.of_wear(slope.wear(spot)).style(palette).background } else { usual }
 }
 
 fn tended_season() -> Player {
@@ -217,8 +230,7 @@ test "each slope's own wear can be read off the report, whatever colors the term
         } else if mark == ' ' {
           expect slope.wear(spot) is :meadow
         } else {
-          shown = if is_inked { style.color } else { style.background }
-          expect shown == tiles.land(slope, spot).style(palette).background
+          expect color_at(lines, margin, spot) == expected_color(slope, spot, palette)
         }
       }
     }

@@ -1,4 +1,5 @@
 // How each square of the map looks. Each state has its own mark, so the map reads without color.
+import arrays
 import colors { ColorSupport }
 import extra/tui { Color, Run, Style }
 import ./grid { Spot }
@@ -19,19 +20,38 @@ fn brightness(rgb: Rgb) -> Int {
   red + green + blue
 }
 
-fn cube_level(channel: Int) -> Int { [48, 115, 155, 195, 235].count(least => channel >= least) }
+// Most of the 256 colors make up a cube, with six levels each of red, green and blue.
+type Level = Int where 0 <= it <= 5
+
+fn cube_level(channel: Int) -> Level { [48, 115, 155, 195, 235].count(least => channel >= least) }
 
 // Of 256 colors, the nearest to a dull green or brown is often a gray. So this keeps to the color
 // cube, leaves out a weak blue, and doesn't let a green round to olive.
-fn color(rgb: Rgb, palette: ColorSupport) -> Color {
+fn cube_levels(rgb: Rgb) -> [Level; 3] {
   (red, green, blue) = channels(rgb)
-  if palette is not :ansi256 { return :rgb(u8(red), u8(green), u8(blue)) }
-
   green_level = cube_level(green)
   is_green = green_level > 0 and green > red + 15
   red_level = if is_green { min(cube_level(red), green_level - 1) } else { cube_level(red) }
   blue_level = if blue < 115 { 0 } else { cube_level(blue) }
-  :numbered(u8(16 + 36 * red_level + 6 * green_level + blue_level))
+  [red_level, green_level, blue_level]
+}
+
+fn cube_color(levels: [Level; 3]) -> Color {
+  :numbered(u8(16 + 36 * levels[0] + 6 * levels[1] + levels[2]))
+}
+
+// A shade lighter or darker. Black can only get lighter, and white darker.
+fn next_shade(levels: [Level; 3], prefers_lighter: Bool) -> [Level; 3] {
+  lighter: [Level; 3] = arrays.map(levels, level => min(level + 1, 5))
+  darker: [Level; 3] = arrays.map(levels, level => max(level - 1, 0))
+  if darker == levels or (prefers_lighter and lighter != levels) { lighter } else { darker }
+}
+
+pub fn color(rgb: Rgb, palette: ColorSupport) -> Color {
+  if palette is :ansi256 { return cube_color(cube_levels(rgb)) }
+
+  (red, green, blue) = channels(rgb)
+  :rgb(u8(red), u8(green), u8(blue))
 }
 
 // No two of the cube's colors are alike, though the other 40 repeat some of them.
@@ -45,13 +65,25 @@ pub fn Tile.style(self, palette: ColorSupport) -> Style {
   // With 256 colors, no mark is hidden by its own background.
   claim if palette is :ansi256 { shows_mark(result) }
 
+  // Only a mark that would be hidden changes its color for that, and a background never does.
+  claim if palette is not :ansi16 {
+    result.background == color(@paper, palette)
+      and (result.color == color(@ink, palette)
+        or (palette is :ansi256 and color(@ink, palette) == result.background))
+  }
+
   // With 16 colors, the ink and the paper may come out the same, so only one is used.
   if palette is :ansi16 {
     brighter = if brightness(@ink) > brightness(@paper) { @ink } else { @paper }
     return Style { color: color(brighter, palette) }
   }
 
-  Style { color: color(@ink, palette), background: color(@paper, palette) }
+  var style = Style { color: color(@ink, palette), background: color(@paper, palette) }
+  if palette is :ansi256 and style.color == style.background {
+    style.color = cube_color(next_shade(cube_levels(@ink), brightness(@ink) > brightness(@paper)))
+  }
+
+  style
 }
 
 pub fn Tile.run(self, palette: ColorSupport) -> Run { Run { text: @mark, style: @style(palette) } }
@@ -210,4 +242,16 @@ test blend {
 test "with fewer colors, shaded grass stays green and a pine stays in sight" {
   expect color(blend(grass, night, each(15, 30)), :ansi256) == :numbered(22)
   expect pine.style(:ansi16).background == :usual
+}
+
+test "with 256 colors, a mark that would be hidden stays lighter or darker, if there's room" {
+  (ink, paper, mark_color, background) = each(
+    (0x5f4020, 0x705030, 16, 58),
+    (0x705030, 0x5f4020, 101, 58),
+    (0x000000, 0x101010, 59, 16),
+    (0xffffff, 0xf0f0f0, 188, 231),
+  )
+
+  expect Tile { mark: "::", ink, paper }.style(:ansi256)
+    == Style { color: :numbered(u8(mark_color)), background: :numbered(u8(background)) }
 }
