@@ -1,8 +1,7 @@
 # Notes
 
 ## Open questions
-- SPEC.md gives the game no end and no way to win. For now it goes on for as many seasons as the player likes, and each season is judged by three goals, which are below.
-- SPEC.md doesn't ask for saved games, so there are none, and the program touches no files.
+None.
 
 ## Rules that must always hold
 1. **No soil appears or vanishes.** Each whole unit that leaves a spot lands on another, or is counted as lost off the map.
@@ -27,6 +26,8 @@
 - Nothing can be built on a pine or a boulder, and brush can't be laid on the trailhead or the viewpoint.
 - Structures decay with time, boots and scouring, and drains silt up. One is flagged with `!` below 35%, and is gone at 0.
 - Each month has one storm, after its walkers have left. Nothing happens in winter. Crowds grow each season, until they've doubled in the sixth.
+- The game goes on for as many seasons as the player likes, each judged by its three goals.
+- The game isn't saved, and the program touches no files.
 - A season's goals are that nine walkers in ten reach the top, that at most a quarter as much soil is lost as with no crew (50 units are always allowed), and that at most half as many squares are gullies.
 - The month stands still while a dialog is open or the terminal is too small.
 - A game has begun once the trail has been opened, or while there's a job that hasn't been taken back. Until then, `q` quits at once.
