@@ -1,5 +1,4 @@
 // How each square of the map looks. Each state has its own mark, so the map reads without color.
-import arrays
 import colors { ColorSupport }
 import extra/tui { Color, Run, Style }
 import ./grid { Spot }
@@ -22,28 +21,31 @@ fn brightness(rgb: Rgb) -> Int {
 
 // Most of the 256 colors make up a cube, with six levels each of red, green and blue.
 type Level = Int where 0 <= it <= 5
+type Levels = (Level, Level, Level)
 
 fn cube_level(channel: Int) -> Level { [48, 115, 155, 195, 235].count(least => channel >= least) }
 
 // Of 256 colors, the nearest to a dull green or brown is often a gray. So this keeps to the color
 // cube, leaves out a weak blue, and doesn't let a green round to olive.
-fn cube_levels(rgb: Rgb) -> [Level; 3] {
+fn cube_levels(rgb: Rgb) -> Levels {
   (red, green, blue) = channels(rgb)
   green_level = cube_level(green)
   is_green = green_level > 0 and green > red + 15
   red_level = if is_green { min(cube_level(red), green_level - 1) } else { cube_level(red) }
   blue_level = if blue < 115 { 0 } else { cube_level(blue) }
-  [red_level, green_level, blue_level]
+  (red_level, green_level, blue_level)
 }
 
-fn cube_color(levels: [Level; 3]) -> Color {
-  :numbered(u8(16 + 36 * levels[0] + 6 * levels[1] + levels[2]))
+fn cube_color(levels: Levels) -> Color {
+  (red, green, blue) = levels
+  :numbered(u8(16 + 36 * red + 6 * green + blue))
 }
 
 // A shade lighter or darker. Black can only get lighter, and white darker.
-fn next_shade(levels: [Level; 3], prefers_lighter: Bool) -> [Level; 3] {
-  lighter: [Level; 3] = arrays.map(levels, level => min(level + 1, 5))
-  darker: [Level; 3] = arrays.map(levels, level => max(level - 1, 0))
+fn next_shade(levels: Levels, prefers_lighter: Bool) -> Levels {
+  (red, green, blue) = levels
+  lighter: Levels = (min(red + 1, 5), min(green + 1, 5), min(blue + 1, 5))
+  darker: Levels = (max(red - 1, 0), max(green - 1, 0), max(blue - 1, 0))
   if darker == levels or (prefers_lighter and lighter != levels) { lighter } else { darker }
 }
 
