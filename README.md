@@ -5,8 +5,9 @@ A terminal game about keeping a mountain path that walkers and rainwater both wa
 Your volunteer crew has a few workdays each month, from April to October. When you open the trail, runners, hikers, families and elders each take the way that suits them, and then a storm finds whatever they've trampled. After each season, your map of wear and your tally are set beside those of the same slope with no crew.
 
     stet build
-    tmp/main        # a new slope
-    tmp/main 42     # slope 42, which always has the same walkers and weather
+    tmp/main            # a new slope
+    tmp/main 42         # slope 42, which always has the same walkers and weather
+    tmp/main --wild     # a slope whose old trail has grown over, with or without a seed
 
 It needs a terminal of at least 80 by 24, and looks best in true color. The game isn't saved, but the map and the tally stay on the terminal when you quit.
 

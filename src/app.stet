@@ -25,8 +25,8 @@ pub data App {
   undo_stack: List<(Spot, Frozen<Game>)> = [],
 }
 
-pub fn App.new(seed: Int) -> App {
-  game = Game(seed)
+pub fn App.new(seed: Int, is_wild: Bool = false) -> App {
+  game = Game(seed, is_wild)
   App { cursor: game.slope.trailhead, untended: game, game }
 }
 

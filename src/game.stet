@@ -25,6 +25,7 @@ pub fn Tally.since(self, earlier: Tally) -> Tally {
 
 pub type Game {
   pub readonly seed: Int,
+  pub readonly is_wild: Bool,
   pub readonly slope: Slope,
   pub readonly date: Date,
   pub readonly forecast: Forecast,
@@ -52,11 +53,12 @@ pub type Game {
     :raining(_) => @crowd.set_out == start.walkers() + @forecast.visitors.size
   }
 
-pub fn Game.new(seed: Int) -> Game {
+pub fn Game.new(seed: Int, is_wild: Bool = false) -> Game {
   date = Date { index: 0 }
   Game {
     seed,
-    slope: terrain.generate(seed),
+    is_wild,
+    slope: terrain.generate(seed, is_wild),
     date,
     forecast: calendar.forecast(seed, date),
     crew: Crew(date.month().workdays),

@@ -1,4 +1,5 @@
-// Simple slopes for other modules' tests.
+// Simple slopes and readings for other modules' tests.
+import ./game { Game }
 import ./grid { Spot, spot_count }
 import ./ground { Ground, Layers }
 import ./slope { Plot, Slope, Structure, Work }
@@ -22,4 +23,10 @@ pub fn meadow() -> Slope {
 pub fn place(edit slope: Slope, spot: Spot, structure: Structure) {
   slope.plots[spot].work = Work { structure }
   if structure.is_tread { slope.plots[spot].plants = 0 }
+}
+
+// Those who reached the top, those who turned back, the soil that's lost and the gullies.
+pub fn figures(game: Game) -> (Int, Int, Int, Int) {
+  tally = game.tally()
+  (tally.reached_top, tally.turned_back, tally.soil_lost, game.slope.gully_count())
 }

@@ -1,4 +1,4 @@
-// switchbacks [SEED]
+// switchbacks [--wild] [SEED]
 //
 // A game about keeping a mountain path from washing away.
 import cli
@@ -13,6 +13,7 @@ import ./view
 // Maintain a mountain path that walkers and rainwater both want to straighten.
 data Options {
   seed: Int?,  // chooses the slope, its weather and its walkers (random by default)
+  wild: Bool,  // start with the old trail grown over
 }
 
 Options is cli.Cli { seed as "SEED" }
@@ -40,7 +41,7 @@ fn run_on_screen(edit app: App) -> ui.Ending {
 
 fn main() -> u8 {
   options = cli.read<Options>("switchbacks") catch e { return cli.report(e) }
-  var app = App.new(options.seed else Random.below(random_seeds))
+  var app = App.new(options.seed else Random.below(random_seeds), options.wild)
   app.palette = terminal.palette(:output)
   ending = run_on_screen(edit app) catch e {
     return io.report(1, "switchbacks: can't use the terminal: {e}")

@@ -63,3 +63,18 @@ test "a seed that isn't a number is refused" {
   Terminal.attached = false
   expect main() == 2
 }
+
+test "--wild gives a wild slope, with or without a seed" {
+  run_as_written()
+  (arguments, title) = each(
+    ("--wild", "Wild slope "),
+    ("--wild 42", "Wild slope 42 in April"),
+    ("42 --wild", "Wild slope 42 in April"),
+  )
+
+  Env.arguments = arguments.words().map(word => "{word}")
+  Stdin.after(1s, "q")
+  expect main() == 0
+  farewell = Stdout.out.cut_bytes(title).1 else panic("the farewell has no {title}")
+  expect farewell.contains("★") and not farewell.contains("░░")
+}

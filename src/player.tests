@@ -6,8 +6,8 @@ import ./view
 
 pub data Player { app: App, session: ui.Session }
 
-pub fn Player.new(seed: Int = 1) -> Player {
-  Player { app: App.new(seed), session: ui.Session.new((80, 24)) }
+pub fn Player.new(seed: Int = 1, is_wild: Bool = false) -> Player {
+  Player { app: App.new(seed, is_wild), session: ui.Session.new((80, 24)) }
 }
 
 // Types the keys, and returns the text on the screen.

@@ -111,7 +111,8 @@ fn on_meadow(take tile: Tile, wear: Wear, palette: ColorSupport) -> Run {
 // The map of wear and the tally that stay on the terminal after the game.
 pub fn farewell(app: App) -> Text {
   game = app.game
-  var lines: List<Text> = ["Slope {game.seed} in {wording.date(game.date)}"]
+  name = if game.is_wild { "Wild slope" } else { "Slope" }
+  var lines: List<Text> = ["{name} {game.seed} in {wording.date(game.date)}"]
   squares = Lens.land.map(game.slope)
   for row in squares.chunks(grid.columns) {
     lines.push(tui.format_runs(row.map(tile => tile.run(app.palette)), app.palette))

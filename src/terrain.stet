@@ -68,7 +68,8 @@ fn leave_gap(edit plots: [Plot; spot_count], from: Spot, to: Spot) {
   if plots[beside_to].obstacle is not none { plots[beside_from].obstacle = none }
 }
 
-pub fn generate(seed: Int) -> Slope {
+// On a wild slope, the old trail has grown over with short turf.
+pub fn generate(seed: Int, is_wild: Bool = false) -> Slope {
   var rng = random.new(seed)
   ground = make_ground(edit rng)
   woods = Pattern(edit rng, 4.0)
@@ -81,10 +82,8 @@ pub fn generate(seed: Int) -> Slope {
 
   trail = zigzag(edit rng)
   for spot in trail {
-    plots[spot] = Plot {
-      plants: 0,
-      work: Work { structure: :trail, condition: rng.between(60, 90) },
-    }
+    work = Work { structure: :trail, condition: rng.between(60, 90) }
+    plots[spot] = if is_wild { Plot { plants: 100 } } else { Plot { plants: 0, work } }
   }
 
   for i in 1..trail.size { leave_gap(edit plots, trail[i - 1], trail[i]) }

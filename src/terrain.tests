@@ -41,3 +41,12 @@ test "a new slope has no hollows for water to stop in" (seed: Int) {
 test "each seed has a slope of its own" {
   expect generate(1) == generate(1) and generate(1) != generate(2)
 }
+
+test "a wild slope differs only in that its old trail has grown over" (seed: Int) {
+  var expected = generate(seed)
+  for edit plot in expected.plots {
+    if plot.has(:trail) { plot = Plot { plants: 100, scrub: 0, work: none } }
+  }
+
+  expect generate(seed, is_wild: true) == expected
+}

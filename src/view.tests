@@ -1,7 +1,9 @@
 import ./crew { Job }
 import ./game { Game }
 import ./grid { Spot }
+import ./helpers { figures }
 import ./player { Player }
+import ./report
 
 const up = "\x1b[A"
 
@@ -146,6 +148,20 @@ test "a crew that does nothing ends the season level with no crew" {
   // Keys don't reach the slope behind the report, and closing it doesn't open the trail.
   expect not player.press("d\r").contains("is over")
   expect player.app.game == player.app.untended and player.app.game.phase is :working
+}
+
+test "a wild slope suggests pegging, and is just as wild with no crew" {
+  set_time_limit(120s)
+  var player = Player(is_wild: true)
+  text = player.press("")
+  expect text.contains("Press p to peg") and not text.contains("…")
+  expect text.count("░░") == 1  // That's the sidebar's sample.
+
+  player.press("\ryf")
+  expect figures(player.app.game) == (7, 5, 38, 2) and player.app.untended == player.app.game
+  player.press("\ryf".repeat(6))
+  expect figures(player.app.game) == (113, 85, 593, 28) and player.app.untended == player.app.game
+  expect report.farewell(player.app).starts_with("Wild slope 1 in April, season 2\n")
 }
 
 test "the crew's work never reaches the slope with no crew, which keeps to the same month" {

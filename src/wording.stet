@@ -47,6 +47,8 @@ pub fn counts(totals: Tally, gullies: Size) -> List<(Text, Size)> {
 
 pub fn news(game: Game) -> Text {
   match game.phase {
+    :working if game.date.index == 0 and game.is_wild =>
+      "The old trail has grown over. Press p to peg out a new one, or ? for help."
     :working if game.date.index == 0 =>
       "The old trail has no drains, and its bends invite shortcuts. Press ? for help."
     :working => "Last month: {tally(game.recent_tally(1))}"
