@@ -32,6 +32,8 @@ pub type Game {
   pub readonly crew: Crew,
   pub readonly phase: Phase = :working,
   pub readonly crowd: Crowd = Crowd(),
+  // Where trail is to be laid, in order. They're only a plan, so they aren't part of the slope.
+  pub readonly pegs: List<Spot> = [],
   // How long this month's walking has lasted.
   strides: Size = 0,
   // The tally at the start of each month, including this one.
@@ -80,16 +82,36 @@ pub fn Game.recent_tally(self, months: Size) -> Tally {
   @tallies[@date.index].since(@tallies[@date.index - months])
 }
 
+// On a pegged square, clearing only pulls the peg.
+pub fn Game.pulls_peg(self, spot: Spot, job: Job) -> Bool { job is :clear and @pegs.has(spot) }
+
 pub fn Game.work(edit self, spot: Spot, job: Job) {
   require @phase is :working
 
   claim @slope.ground == (old @slope).ground
   claim if fails { self == old self }
   claim if succeeds {
-    @crew.hours_worked == (old @crew).hours_worked + hours_for(old @slope, spot, job)
+    (old self).pulls_peg(spot, job)
+      or @crew.hours_worked == (old @crew).hours_worked + hours_for(old @slope, spot, job)
   }
 
-  @crew.work(edit @slope, spot, job)
+  // Pulling a peg is free, and leaves whatever is built there.
+  claim if (old self).pulls_peg(spot, job) {
+    succeeds and @crew == old @crew and @slope == old @slope
+  }
+
+  is_pulling = @pulls_peg(spot, job)
+  if not is_pulling { @crew.work(edit @slope, spot, job) }
+  if is_pulling or @slope.plots[spot].is_tread() { @pegs.retain(peg => peg != spot) }
+}
+
+// Pegs each unpaved square of a line that has no peg yet.
+pub fn Game.peg(edit self, line: [Spot]) {
+  require @phase is :working
+
+  for spot in line {
+    if not @slope.plots[spot].is_tread() { @pegs.push_unique(spot) }
+  }
 }
 
 // Moves the month on by one stride of the walkers, or one downpour. The first call sends the crew

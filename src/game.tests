@@ -1,3 +1,4 @@
+import ./slope { Structure }
 import ./walkers { Visitor }
 
 test "a month brings its walkers and then its storm, and gives the crew new time" {
@@ -90,4 +91,53 @@ test "with no crew, April's shortcuts become gullies, and walkers move to fresh 
   for _ in 0..7 { game.finish_month() }
   expect off_trail.count(spot => not early.has(spot) and game.slope.plots[spot].footfalls >= 10)
     >= 10
+}
+
+// Squares of the bottom row. On slope 1, the trailhead is in column 13.
+fn at_foot(columns: [Int]) -> List<Spot> { columns.map(x => grid.at(x, grid.rows - 1)) }
+
+test "pegs go on unpaved squares in order, after earlier ones, and take no hours" {
+  var game = Game(1, is_wild: true)
+  game.work(grid.at(13, 19), :build(each(Structure.trail, :steps, :drain)))
+  game.work(grid.at(14, 19), :build(:brush))
+  before = game
+  game.peg(at_foot([15]))
+  game.peg(at_foot([16, 15, 14, 13, 12]))
+  expect game == Game { ..before, pegs: at_foot([15, 16, 14, 12]) }
+}
+
+test "paving a square removes its peg, and brush or a refusal leaves it" {
+  var game = Game(1, is_wild: true)
+  game.peg(at_foot([16, 15, 14, 13]))
+  structure = each(Structure.all)
+  game.work(grid.at(15, 19), :build(structure))
+  expect game.work(grid.at(13, 19), :build(:brush)) fails :landmark
+  expect game.pegs
+    == if structure is :brush { at_foot([16, 15, 14, 13]) } else { at_foot([16, 14, 13]) }
+}
+
+test "clearing a pegged square only pulls the peg, even with no hours left" {
+  var game = Game(1, is_wild: true)
+  game.peg(at_foot([16, 15, 14]))
+  for _ in 0..4 {
+    for structure in [Structure.steps, :brush] { game.work(grid.at(15, 19), :build(structure)) }
+  }
+
+  game.peg(at_foot([15]))
+  before = game
+  game.work(grid.at(15, 19), :clear)
+  expect game.crew.hours_left() == 0 and game == Game { ..before, pegs: at_foot([16, 14]) }
+  expect game.work(grid.at(15, 19), :clear) fails :out_of_time(1)
+}
+
+test "pegs last into the next season, and change nothing else" {
+  set_time_limit(120s)
+  var plain = Game(2, is_wild: each(true, false)), pegged = copy plain
+  pegged.peg(grid.spots.filter(spot => plain.slope.plots[spot].obstacle is none))
+  pegs = pegged.pegs
+  for _ in 0..8 {
+    plain.finish_month()
+    pegged.finish_month()
+    expect pegs.size > 400 and pegged == Game { ..plain, pegs }
+  }
 }
