@@ -4,8 +4,12 @@ import ./crew { Job, Refusal }
 import ./game { Game }
 import ./grid { Spot }
 import ./lenses { Lens }
+import ./lines { Limit }
 
 pub type Dialog = help | season_report | confirm_no_work
+
+// The answer to the last key, which is shown in place of the news.
+pub type Notice = refused(Refusal) | blocked_start | no_line(Limit)
 
 pub data App {
   game: Game,
@@ -20,8 +24,11 @@ pub data App {
   // The last job that was asked for. While `is_repeating`, it's done wherever the cursor goes.
   job: Job = :build(:trail),
   is_repeating: Bool = false,
-  refusal: Refusal? = none,
-  // The spot of each of this month's jobs, and the game as it was before that job.
+  // While a line is being drawn, it runs from here to the cursor.
+  line_start: Spot? = none,
+  limit: Limit = 25,
+  notice: Notice? = none,
+  // Where the cursor was for each of this month's changes, and the game as it was before.
   undo_stack: List<(Spot, Frozen<Game>)> = [],
 }
 
@@ -32,24 +39,61 @@ pub fn App.new(seed: Int, is_wild: Bool = false) -> App {
 
 pub fn App.move_cursor(edit self, right: Int, down: Int) {
   @cursor = grid.offset(@cursor, right, down) else return
-  @refusal = none
+  @notice = none
   if @is_repeating { @work(@job) }
 }
 
 pub fn App.work(edit self, job: Job) {
   @job = job
-  @refusal = none
+  @notice = none
   before = Frozen.of(@game)
   @game.work(@cursor, job) catch refusal {
-    @refusal = refusal
+    @notice = :refused(refusal)
     return
   }
 
   @undo_stack.push((@cursor, before))
 }
 
+pub fn App.start_line(edit self) {
+  if @game.slope.plots[@cursor].obstacle is not none {
+    @notice = :blocked_start
+    return
+  }
+
+  @notice = none
+  @is_repeating = false
+  @line_start = @cursor
+}
+
+// The line that's being drawn, if there's one within the limit.
+pub fn App.line(self) -> List<Spot>? {
+  lines.shortest(@game.slope, @limit, try @line_start, @cursor)
+}
+
+pub fn App.change_limit(edit self, change: Int) {
+  @limit = Limit.of(@limit + change) else return
+  @notice = none
+}
+
+pub fn App.peg_line(edit self) {
+  line = @line() else {
+    @notice = :no_line(@limit)
+    return
+  }
+
+  @undo_stack.push((@cursor, Frozen.of(@game)))
+  @game.peg(line)
+  @stop_drawing()
+}
+
+pub fn App.stop_drawing(edit self) {
+  @notice = none
+  @line_start = none
+}
+
 pub fn App.undo(edit self) {
-  @refusal = none
+  @notice = none
   (spot, before) = @undo_stack.pop() else return
   @cursor = spot
   @game = before.value
@@ -65,7 +109,7 @@ pub fn App.open_trail(edit self) {
   @dialog = none
   @undo_stack.clear()
   @is_repeating = false
-  @refusal = none
+  @notice = none
   @advance()
 }
 
@@ -90,5 +134,8 @@ pub fn App.shown_lens(self) -> Lens {
 }
 
 pub fn App.has_begun(self) -> Bool {
-  @game.date.index > 0 or @game.phase is not :working or @game.crew.hours_worked > 0
+  @game.date.index > 0
+    or @game.phase is not :working
+    or @game.crew.hours_worked > 0
+    or not @game.pegs.is_empty()
 }

@@ -6,6 +6,7 @@ import ./crew { Job }
 
 const stride_time = 45ms
 const downpour_time = 500ms
+const limit_step = 5
 
 // The digits are laid out as on a number pad.
 const moves: List<(List<Key>, Int, Int)> = [
@@ -43,6 +44,7 @@ pub fn handle(edit app: App) {
   handle_quit(edit app)
 
   match app.game.phase {
+    :working if app.line_start is not none => handle_drawing(edit app)
     :working => handle_work(edit app)
     :walking => if ui.every("stride", stride_time) { app.advance() }
     :raining(_) => if ui.every("downpour", downpour_time) { app.advance() }
@@ -66,15 +68,25 @@ fn handle_work(edit app: App) {
   if ui.is_pressed(:char(' ')) { app.is_repeating = not app.is_repeating }
   if ui.is_pressed(:escape) { app.is_repeating = false }
   if ui.is_pressed(:char('u')) { app.undo() }
+  if ui.is_pressed(:char('p')) { app.start_line() }
   if ui.is_pressed(:enter) { app.finish_work() }
+}
+
+fn handle_drawing(edit app: App) {
+  if ui.is_pressed(:char('+')) { app.change_limit(limit_step) }
+  if ui.is_pressed(:char('-')) { app.change_limit(-limit_step) }
+  if ui.is_pressed(:char('p')) { app.peg_line() }
+  if ui.is_pressed(:escape) { app.stop_drawing() }
 }
 
 // The keys that are worth a reminder just now, and what each does.
 pub fn hints(app: App) -> List<(Str, Str)> {
-  for_phase: List<(Str, Str)> = if app.game.phase is :working {
-    [("←↑↓→", "move"), ("Space", "repeat"), ("u", "undo"), ("Enter", "open trail")]
-  } else {
+  for_phase: List<(Str, Str)> = if app.game.phase is not :working {
     [("f", "finish the month")]
+  } else if app.line_start is not none {
+    [("←↑↓→", "move"), ("+/-", "limit"), ("p", "peg the line"), ("Esc", "cancel")]
+  } else {
+    [("←↑↓→", "move"), ("p", "peg"), ("Space", "repeat"), ("u", "undo"), ("Enter", "open")]
   }
 
   for_phase + [("Tab", "view"), ("?", "help"), ("q", "quit")]

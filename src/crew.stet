@@ -37,10 +37,7 @@ pub fn hours_for(slope: Slope, spot: Spot, job: Job) -> Size {
     return hours_to_clear
   }
 
-  if structure is :brush and (spot == slope.trailhead or spot == slope.viewpoint) {
-    fail Refusal.landmark
-  }
-
+  if structure is :brush and slope.is_landmark(spot) { fail Refusal.landmark }
   if plot.work == (Work { structure }) { fail Refusal.already_sound }
 
   hours = hours_to_build(structure)

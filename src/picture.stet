@@ -1,4 +1,4 @@
-// Draws the map, with the walkers or the rain that are on it.
+// Draws the map, with the walkers, the rain or the crew's plans that are on it.
 import splitmix
 import extra/term_ui as ui
 import extra/tui { Style }
@@ -17,6 +17,7 @@ pub fn show(app: App) {
 
   ui.canvas(:fixed(grid.columns * 2), :fixed(grid.rows), (edit frame) => {
     var squares = app.shown_lens().map(slope)
+    add_line(edit squares, app)
     if is_raining { add_raindrops(edit squares, beat) }
     add_walkers(edit squares, app.game.crowd)
     squares[app.cursor] = if app.is_repeating { tiles.repeating_cursor } else { tiles.cursor }
@@ -26,6 +27,18 @@ pub fn show(app: App) {
       frame.put(grid.column(spot) * 2, grid.row(spot), tile.mark, style)
     }
   })
+}
+
+// With no line to the cursor, this still shows where it would start.
+fn add_line(edit squares: [Tile], app: App) {
+  start = app.line_start else return
+  for spot in app.line() else [start] {
+    squares[spot] = if app.game.slope.is_landmark(spot) {
+      squares[spot].with_sign(tiles.line_sign)
+    } else {
+      tiles.line
+    }
+  }
 }
 
 fn add_walkers(edit squares: [Tile], crowd: Crowd) {

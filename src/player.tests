@@ -2,6 +2,7 @@
 import extra/term_ui as ui
 import extra/tui
 import ./app { App }
+import ./grid
 import ./view
 
 pub data Player { app: App, session: ui.Session }
@@ -14,6 +15,14 @@ pub fn Player.new(seed: Int = 1, is_wild: Bool = false) -> Player {
 pub fn Player.press(edit self, keys: Str) -> ignorable Text {
   @session.send_keys(keys)
   @frame().text()
+}
+
+// Moves the cursor to a square by its keys, and returns the text on the screen.
+pub fn Player.go_to(edit self, x: Int, y: Int) -> ignorable Text {
+  (right, down) = (x - grid.column(@app.cursor), y - grid.row(@app.cursor))
+  across = if right > 0 { "l" } else { "h" }
+  along = if down > 0 { "j" } else { "k" }
+  @press(across.repeat(right.abs()) + along.repeat(down.abs()))
 }
 
 // The screen, with its colors.

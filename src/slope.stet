@@ -58,6 +58,8 @@ pub fn Plot.trample(edit self) {
 
 pub data Slope { ground: Ground, plots: [Plot; spot_count], trailhead: Spot, viewpoint: Spot }
 
+pub fn Slope.is_landmark(self, spot: Spot) -> Bool { spot == @trailhead or spot == @viewpoint }
+
 // The height of a walker's boots. A tread runs through the high or the low side of its square to
 // meet the treads beside it, which spreads a zigzag's climb along its whole length.
 pub fn Slope.walking_height(self, spot: Spot) -> Int {

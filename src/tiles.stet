@@ -94,9 +94,12 @@ pub fn Tile.dimmed(self) -> Tile {
   Tile { mark: @mark, ink: blend(@ink, night, 40), paper: blend(@paper, night, 45) }
 }
 
-pub fn Tile.failing(self) -> Tile {
-  Tile { mark: "{@mark.char_list()[0]}!", ink: 0xff3020, paper: @paper }
+// Puts a sign in place of the right half of the mark.
+pub fn Tile.with_sign(self, sign: Char) -> Tile {
+  Tile { ..self, mark: "{@mark.char_list()[0]}{sign}" }
 }
+
+pub fn Tile.failing(self) -> Tile { Tile { ..@with_sign('!'), ink: 0xff3020 } }
 
 // Returns the color that's `percent` of the way to `to`, stopping at either end.
 pub fn blend(from: Rgb, to: Rgb, percent: Int) -> Rgb {
@@ -116,6 +119,8 @@ pub const trailhead = Tile { mark: "P ", ink: 0xffffff, paper: 0x2456b0 }
 pub const viewpoint = Tile { mark: "★ ", ink: 0x402800, paper: 0xffd23e }
 pub const cursor = Tile { mark: "[]", ink: 0xffffff, paper: 0x000000 }
 pub const repeating_cursor = Tile { mark: "<>", ink: 0xffa030, paper: 0x000000 }
+pub const line_sign: Char = '◆'
+pub const line = Tile { mark: "{line_sign}{line_sign}", ink: 0xffffff, paper: 0xb02878 }
 pub const raindrop = Tile { mark: "¦ ", ink: 0xd8ecff, paper: grass }
 pub const pine = Tile { mark: "◢◣", ink: 0x0e2f1c, paper: grass }
 pub const boulder = Tile { mark: "▟▙", ink: 0xa4a8a6, paper: grass }

@@ -58,8 +58,10 @@ fn screen(app: App) {
   })
 
   ui.label(wording.square(game.slope, app.cursor))
-  if app.refusal is some(reason) {
-    ui.label(wording.refusal(reason), style: Style { color: :red, bold: true })
+  if app.notice is some(notice) {
+    ui.label(wording.notice(notice), style: Style { color: :red, bold: true })
+  } else if app.line_start is not none {
+    ui.label(wording.line(game.slope, app.limit, app.line()), style: bold)
   } else {
     ui.label(wording.news(game), style: Style { color: :yellow })
   }

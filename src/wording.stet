@@ -1,11 +1,21 @@
 // The sentences that tell the player what's going on.
+import ./app { Notice }
 import ./calendar { Date }
 import ./crew { Refusal }
 import ./game { Game, Tally }
 import ./grid { Spot }
+import ./lines { Limit }
 import ./slope { Slope }
 
-pub fn refusal(reason: Refusal) -> Text {
+pub fn notice(answer: Notice) -> Text {
+  match answer {
+    :refused(reason) => refusal(reason)
+    :blocked_start => "A line can't start on a pine or a boulder."
+    :no_line(limit) => "No line at {limit}%, so there's nothing to peg."
+  }
+}
+
+fn refusal(reason: Refusal) -> Text {
   match reason {
     :obstructed => "The crew can't shift that."
     :landmark => "The trailhead and the viewpoint have to stay open."
@@ -56,6 +66,13 @@ pub fn news(game: Game) -> Text {
       "{game.crowd.climbing.size} on the way up, {game.crowd.descending.size} on the way down."
     :raining(_) => "The rain finds the bare ground."
   }
+}
+
+pub fn line(slope: Slope, limit: Limit, found: List<Spot>?) -> Text {
+  spots = found else return "No line at {limit}%"
+  squares = spots.size.with_noun("square", "squares")
+  hours = lines.hours_to_pave(slope, spots).with_noun("hour", "hours")
+  "Limit {limit}%: {squares}, {lines.steepest_grade(slope, spots)}% at the steepest, {hours} to lay."
 }
 
 pub fn square(slope: Slope, spot: Spot) -> Text {
