@@ -117,3 +117,40 @@ test "one u takes back a pegged line, even one that needed no pegs" {
   player.press("u")
   expect player.app.game == before
 }
+
+test "pegs are marked on the land alone, beside a landmark, and named at the cursor" {
+  var player = Player(is_wild: true)
+  peg_to_the_top(edit player)
+  expect player.press("").contains("[] viewpoint · meadow, 100% plants · pegged · soil")
+
+  screen = player.go_to(0, 0)
+  expect marked_with(screen, "┬") == player.app.game.pegs.sorted() and not screen.contains("pegged")
+  expect mark_at(screen, grid.at(13, 19)) == "P┬" and mark_at(screen, grid.at(13, 0)) == "★┬"
+  for _ in 1..Lens.all.size { expect marked_with(player.press("\t"), "┬").is_empty() }
+}
+
+test "brush shows beside a peg, and so does its flag when it needs mending" {
+  set_time_limit(120s)
+  var player = Player(), spot = grid.at(0, 0)
+  player.go_to(0, 0)
+  expect mark_at(player.press("ppbl"), spot) == "┬#"
+  while player.app.game.slope.plots[spot].work is some(work) and work.condition >= 35 {
+    player.app.game.finish_month()
+  }
+
+  expect mark_at(player.press(""), spot) == "┬!"
+}
+
+test "x pulls pegs for free, even as it repeats, and u puts each back in its place" {
+  var player = Player(is_wild: true)
+  peg_to_the_top(edit player)
+  pegged = player.app.game
+  expect player.go_to(14, 19).contains("x ┬  pull 0 h")
+  expect player.press("x 9").contains("32 h left")
+  expect player.app.game.pegs == pegged.pegs[..1] + pegged.pegs[3..]
+
+  player.press("u")
+  expect player.app.game.pegs == pegged.pegs[..1] + pegged.pegs[2..]
+  player.press("utu")
+  expect player.app.game == pegged
+}

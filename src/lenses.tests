@@ -43,7 +43,7 @@ test "bare ground that nobody has walked on isn't marked like a busy square" {
   expect Lens.boots.map(slope)[spot].mark != Lens.boots.map(slope)[below].mark
 }
 
-test "no mark in a view's legend is also a mark of the land that shows through it" (
+test "no mark in a view's legend, or of a peg or a line, is also a mark of the land" (
   plot: Plot,
   depth: u8,
 ) {
@@ -54,6 +54,8 @@ test "no mark in a view's legend is also a mark of the land that shows through i
   for lens in Lens.all.filter(each => each is not :land) {
     expect not lens.legend(slope).any(entry => entry.sample.mark == mark)
   }
+
+  expect not mark.contains("{tiles.peg_sign}") and not mark.contains("{tiles.line_sign}")
 }
 
 test "the likely routes are each kind's own, going up and coming down" {

@@ -3,6 +3,7 @@ import splitmix
 import extra/term_ui as ui
 import extra/tui { Style }
 import ./app { App }
+import ./game { Game }
 import ./grid { spot_count }
 import ./tiles { Tile }
 import ./walkers { Crowd }
@@ -17,6 +18,7 @@ pub fn show(app: App) {
 
   ui.canvas(:fixed(grid.columns * 2), :fixed(grid.rows), (edit frame) => {
     var squares = app.shown_lens().map(slope)
+    if app.shown_lens() is :land { add_pegs(edit squares, app.game) }
     add_line(edit squares, app)
     if is_raining { add_raindrops(edit squares, beat) }
     add_walkers(edit squares, app.game.crowd)
@@ -27,6 +29,16 @@ pub fn show(app: App) {
       frame.put(grid.column(spot) * 2, grid.row(spot), tile.mark, style)
     }
   })
+}
+
+fn add_pegs(edit squares: [Tile], game: Game) {
+  for spot in game.pegs {
+    squares[spot] = if game.slope.is_landmark(spot) {
+      squares[spot].with_sign(tiles.peg_sign)
+    } else {
+      tiles.pegged(squares[spot], game.slope.plots[spot])
+    }
+  }
 }
 
 // With no line to the cursor, this still shows where it would start.

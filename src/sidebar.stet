@@ -37,14 +37,21 @@ fn show_time(crew: Crew) {
 
 // Shows what a job would take at the cursor. If it can't be done there, its usual time is dimmed.
 fn show_job(app: App, key: Char, job: Job) {
+  pulls_peg = app.game.pulls_peg(app.cursor, job)
   (sample, name, usual_hours) = match job {
     :build(structure) => {
       (tiles.of_structure(structure).run(app.palette), structure.name, hours_to_build(structure))
     }
+    :clear if pulls_peg => (tiles.peg.run(app.palette), "pull", 0)
     :clear => (Run { text: "  " }, "clear", hours_to_clear)
   }
 
-  hours: Size? = hours_for(app.game.slope, app.cursor, job) catch _ { none }
+  hours: Size? = if pulls_peg {
+    0
+  } else {
+    hours_for(app.game.slope, app.cursor, job) catch _ { none }
+  }
+
   is_repeating = app.is_repeating and job == app.job
   runs: List<Run> = [
     Run { text: "{key} ", style: Style { bold: true } },

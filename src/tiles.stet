@@ -121,6 +121,8 @@ pub const cursor = Tile { mark: "[]", ink: 0xffffff, paper: 0x000000 }
 pub const repeating_cursor = Tile { mark: "<>", ink: 0xffa030, paper: 0x000000 }
 pub const line_sign: Char = '◆'
 pub const line = Tile { mark: "{line_sign}{line_sign}", ink: 0xffffff, paper: 0xb02878 }
+pub const peg_sign: Char = '┬'
+pub const peg = Tile { mark: "{peg_sign} ", ink: 0xffc0f0, paper: grass }
 pub const raindrop = Tile { mark: "¦ ", ink: 0xd8ecff, paper: grass }
 pub const pine = Tile { mark: "◢◣", ink: 0x0e2f1c, paper: grass }
 pub const boulder = Tile { mark: "▟▙", ink: 0xa4a8a6, paper: grass }
@@ -171,6 +173,12 @@ fn needs_mending(plot: Plot) -> Bool {
 // A landmark hides what's built on its square, but not that it's failing.
 pub fn landmark(tile: Tile, plot: Plot) -> Tile {
   if needs_mending(plot) { tile.failing() } else { tile }
+}
+
+// A peg takes the left half of a square, so that wear, brush or a flag still shows beside it.
+pub fn pegged(tile: Tile, plot: Plot) -> Tile {
+  shared = Tile { ..peg, paper: tile.paper }.with_sign(tile.mark.char_list()[1])
+  if needs_mending(plot) { shared.failing() } else { shared }
 }
 
 // The square as someone on the slope would see it. A structure fades into the ground as it decays,

@@ -57,7 +57,7 @@ fn screen(app: App) {
     sidebar.show(app)
   })
 
-  ui.label(wording.square(game.slope, app.cursor))
+  ui.label(wording.square(game, app.cursor))
   if app.notice is some(notice) {
     ui.label(wording.notice(notice), style: Style { color: :red, bold: true })
   } else if app.line_start is not none {

@@ -75,7 +75,8 @@ pub fn line(slope: Slope, limit: Limit, found: List<Spot>?) -> Text {
   "Limit {limit}%: {squares}, {lines.steepest_grade(slope, spots)}% at the steepest, {hours} to lay."
 }
 
-pub fn square(slope: Slope, spot: Spot) -> Text {
+pub fn square(game: Game, spot: Spot) -> Text {
+  slope = game.slope
   plot = slope.plots[spot]
   var facts = List<Text>()
   if spot == slope.trailhead { facts.push("trailhead") }
@@ -87,6 +88,8 @@ pub fn square(slope: Slope, spot: Spot) -> Text {
   } else {
     facts.push("{slope.wear(spot).name}, {plot.plants}% plants")
   }
+
+  if game.pegs.has(spot) { facts.push("pegged") }
 
   gain = slope.ground.gain(spot)
   facts.push("soil {slope.ground.soil(spot)} cm ({if gain < 0 { "" } else { "+" }}{gain})")
