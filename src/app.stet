@@ -9,7 +9,11 @@ import ./lines { Limit }
 pub type Dialog = help | season_report | confirm_no_work
 
 // The answer to the last key, which is shown in place of the news.
-pub type Notice = refused(Refusal) | blocked_start | no_line(Limit)
+pub type Notice =
+  | refused(Refusal)
+  | blocked_start
+  | no_line(Limit)
+  | built(squares: Size, pegs_left: Size)
 
 pub data App {
   game: Game,
@@ -90,6 +94,17 @@ pub fn App.peg_line(edit self) {
 pub fn App.stop_drawing(edit self) {
   @notice = none
   @line_start = none
+}
+
+pub fn App.build_on_pegs(edit self) {
+  before = Frozen.of(@game)
+  squares = @game.build_on_pegs() catch refusal {
+    @notice = :refused(refusal)
+    return
+  }
+
+  @notice = :built(squares, @game.pegs.size)
+  @undo_stack.push((@cursor, before))
 }
 
 pub fn App.undo(edit self) {

@@ -154,3 +154,91 @@ test "x pulls pegs for free, even as it repeats, and u puts each back in its pla
   player.press("utu")
   expect player.app.game == pegged
 }
+
+test "g builds as far as the month's hours go, and says what's left" {
+  var player = Player(is_wild: true)
+  peg_to_the_top(edit player)
+  var screen = player.press("\ryf")
+  expect screen.contains("g ┬  build 25 pegs") and screen.contains("g build  p peg")
+  expect not screen.contains("…")
+
+  cursor = player.app.cursor
+  screen = player.press("g")
+  expect screen.contains("Laid 24 squares of trail, with 1 peg left.")
+    and screen.contains(" 0 h left")
+  expect player.app.game.pegs == squares([(13, 0)]) and player.app.cursor == cursor
+}
+
+test "one u takes back a whole g, and a trail that's built gets walkers to the top" {
+  set_time_limit(120s)
+  var player = Player(is_wild: true)
+  peg_to_the_top(edit player)
+  pegged = player.app.game
+  screen = player.press("g")
+  expect screen.contains("Laid 25 squares of trail, with 0 pegs left.")
+    and screen.contains(" 7 h left")
+  expect player.press("u").contains("32 h left") and player.app.game == pegged
+  expect player.press("ug").contains("There are no pegs")
+  expect player.app.game == Game(1, is_wild: true)
+
+  peg_to_the_top(edit player)
+  player.press("g\rf")
+  expect figures(player.app.game) == (12, 0, 48, 0)
+    and figures(player.app.untended) == (7, 5, 38, 2)
+  player.press("\ryf".repeat(6))
+  expect figures(player.app.game) == (182, 16, 431, 20)
+  expect figures(player.app.untended) == (113, 85, 593, 28)
+}
+
+test "g skips what's been paved or pulled, and builds over brush" {
+  var player = Player()
+  player.press("p")
+  expect player.go_to(13, 0).contains("25 squares, 25% at the steepest, 15 hours")
+  expect player.press("p").contains("15 pegs")
+  for (x, y, key) in [(14, 19, "d"), (15, 18, "x"), (14, 17, "b")] {
+    player.go_to(x, y)
+    player.press(key)
+  }
+
+  expect player.app.game.crew.hours_left() == 27 and player.app.game.pegs.size == 13
+  expect player.press("g").contains("Laid 13 squares") and player.app.game.crew.hours_left() == 14
+  plots = player.app.game.slope.plots
+  expect plots[grid.at(14, 19)].has(:drain) and plots[grid.at(15, 18)].work is none
+  expect plots[grid.at(14, 17)].has(:trail)
+}
+
+test "g stops at a gully that it hasn't time for, though a later peg would fit" {
+  set_time_limit(120s)
+  var player = Player()
+  player.press("\ryf".repeat(7) + "\r")
+  player.go_to(15, 8)
+  player.press("p")
+  expect player.go_to(13, 11).contains("5 squares, 23% at the steepest, 9 hours")
+  player.press("p")
+  expect player.app.game.pegs == squares([(15, 8), (14, 9), (13, 10), (14, 10), (13, 11)])
+
+  player.go_to(1, 5)
+  expect player.press("slslslslt").contains(" 7 h left")
+  expect player.press("g").contains("Laid 3 squares of trail, with 2 pegs left.")
+  built = player.app.game
+  expect built.crew.hours_left() == 2 and built.pegs == squares([(14, 10), (13, 11)])
+
+  screen = player.press("g")
+  expect screen.contains("The next peg takes 3 h") and not screen.contains("…")
+  expect player.app.game == built
+}
+
+test "Space repeats the job before g, and never g" {
+  var player = Player(is_wild: true)
+  player.press("ppgu ")
+  player.press(each("l", "gul"))
+  expect player.app.game.pegs == squares([(13, 19)]) and player.app.game.crew.hours_worked == 1
+}
+
+test "once the trail is open, g does nothing" {
+  var player = Player(is_wild: true)
+  player.press("pp\ry")
+  opened = player.app.game
+  player.press("g")
+  expect player.app.game == opened
+}

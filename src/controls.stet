@@ -69,6 +69,7 @@ fn handle_work(edit app: App) {
   if ui.is_pressed(:escape) { app.is_repeating = false }
   if ui.is_pressed(:char('u')) { app.undo() }
   if ui.is_pressed(:char('p')) { app.start_line() }
+  if ui.is_pressed(:char('g')) { app.build_on_pegs() }
   if ui.is_pressed(:enter) { app.finish_work() }
 }
 
@@ -86,7 +87,9 @@ pub fn hints(app: App) -> List<(Str, Str)> {
   } else if app.line_start is not none {
     [("←↑↓→", "move"), ("+/-", "limit"), ("p", "peg the line"), ("Esc", "cancel")]
   } else {
-    [("←↑↓→", "move"), ("p", "peg"), ("Space", "repeat"), ("u", "undo"), ("Enter", "open")]
+    // There's no room for both, and whoever has pegged a line knows how to move.
+    first = if app.game.pegs.is_empty() { ("←↑↓→", "move") } else { ("g", "build") }
+    [first, ("p", "peg"), ("Space", "repeat"), ("u", "undo"), ("Enter", "open")]
   }
 
   for_phase + [("Tab", "view"), ("?", "help"), ("q", "quit")]

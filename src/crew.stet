@@ -12,6 +12,8 @@ pub type Refusal =
   | already_sound
   | nothing_to_clear
   | out_of_time(needed: Size)
+  | no_pegs
+  | no_time_for_peg(needed: Size)
 
 pub table hours_to_build(structure: Structure) -> Size {
   :trail => 1

@@ -1,6 +1,6 @@
 // One slope through the months. In each, the crew works, the walkers come, and then a storm does.
 import ./calendar { Date, Forecast }
-import ./crew { Crew, Job, hours_for }
+import ./crew { Crew, Job, Refusal, hours_for }
 import ./grid { Spot }
 import ./slope { Slope }
 import ./storm
@@ -112,6 +112,26 @@ pub fn Game.peg(edit self, line: [Spot]) {
   for spot in line {
     if not @slope.plots[spot].is_tread() { @pegs.push_unique(spot) }
   }
+}
+
+// Lays trail on the pegs in order, up to the first that there's no time for, and returns how many
+// squares it laid. It's refused if it can lay none.
+pub fn Game.build_on_pegs(edit self) -> Size {
+  require @phase is :working
+
+  if @pegs.is_empty() { fail Refusal.no_pegs }
+
+  var laid: Size = 0
+  while @pegs.first() is some(peg) {
+    @work(peg, :build(:trail)) catch :out_of_time(needed) {
+      if laid == 0 { fail Refusal.no_time_for_peg(needed) }
+      break
+    }
+
+    laid += 1
+  }
+
+  laid
 }
 
 // Moves the month on by one stride of the walkers, or one downpour. The first call sends the crew

@@ -15,7 +15,7 @@ pub fn show(app: App) {
   ui.column(width: :fill, () => {
     show_time(app.game.crew)
     for (key, job) in controls.job_keys { show_job(app, key, job) }
-    ui.label("")
+    show_pegs(app)
     show_tally(app)
     ui.label("")
     show_legend(app)
@@ -58,6 +58,22 @@ fn show_job(app: App, key: Char, job: Job) {
     sample,
     Run { text: " {name} {hours else usual_hours} h ", style: Style { dim: hours is none } },
     Run { text: if is_repeating { "repeat" } else { "" }, style: Style { reverse: true } },
+  ]
+
+  ui.styled_text(runs, wraps: false)
+}
+
+// This row is also the pegs' legend, and is blank when there are none.
+fn show_pegs(app: App) {
+  if app.game.pegs.is_empty() {
+    ui.label("")
+    return
+  }
+
+  runs: List<Run> = [
+    Run { text: "g ", style: Style { bold: true } },
+    tiles.peg.run(app.palette),
+    Run { text: " build {app.game.pegs.size.with_noun("peg", "pegs")}" },
   ]
 
   ui.styled_text(runs, wraps: false)

@@ -12,6 +12,10 @@ pub fn notice(answer: Notice) -> Text {
     :refused(reason) => refusal(reason)
     :blocked_start => "A line can't start on a pine or a boulder."
     :no_line(limit) => "No line at {limit}%, so there's nothing to peg."
+    :built(squares, pegs_left) => {
+      pegs = pegs_left.with_noun("peg", "pegs")
+      "Laid {squares.with_noun("square", "squares")} of trail, with {pegs} left."
+    }
   }
 }
 
@@ -23,6 +27,10 @@ fn refusal(reason: Refusal) -> Text {
     :nothing_to_clear => "Nothing is built there."
     :out_of_time(needed) => {
       "That takes {needed} h, which the crew doesn't have. Enter opens the trail."
+    }
+    :no_pegs => "There are no pegs to build on. Press p to peg out a line."
+    :no_time_for_peg(needed) => {
+      "The next peg takes {needed} h, which the crew doesn't have. Enter opens the trail."
     }
   }
 }
