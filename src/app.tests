@@ -1,4 +1,5 @@
 // Drawing, pegging and building a line, by the keys. Slope 1 climbs from (13, 19) to (13, 0).
+import ./controls
 import ./helpers { figures }
 import ./player { Player }
 
@@ -241,4 +242,90 @@ test "once the trail is open, g does nothing" {
   opened = player.app.game
   player.press("g")
   expect player.app.game == opened
+}
+
+// A crew that keeps its pegs on paper, so that its game never has any. It builds square by square.
+data Model { game: Game, pegs: List<Spot> = [] }
+
+fn Model.is_paved(self, spot: Spot) -> Bool {
+  @game.slope.plots[spot].work is some(work) and work.structure is :trail | :steps | :drain
+}
+
+fn Model.work(edit self, spot: Spot, job: Job) -> Bool {
+  if not (job is :clear and @pegs.has(spot)) {
+    @game.work(spot, job) catch _ { return false }
+    if not @is_paved(spot) { return true }
+  }
+
+  @pegs = @pegs.filter(peg => peg != spot)
+  true
+}
+
+// The actions keep to a few squares near the trailhead, so that they meet each other's pegs.
+type Near = Int where 0 <= it < 12
+type JobKey = Int where 0 <= it < 5
+type Action = peg(Near, Near) | work(Near, JobKey) | peg_far | build | undo | end_month
+type Actions = List<Action> where it.size <= 16
+
+fn go_near(edit player: Player, near: Near) { player.go_to(12 + near % 4, 19 - near / 4) }
+
+// Draws a line from the cursor, and returns false if it can't be pegged.
+fn peg_both(edit player: Player, edit model: Model, x: Int, y: Int) -> Bool {
+  line = lines.shortest(model.game.slope, 25, player.app.cursor, grid.at(x, y))
+  player.press("p")
+  player.go_to(x, y)
+  player.press(if line is none { escape } else { "p" })
+  for spot in line else return false {
+    if not model.is_paved(spot) and not model.pegs.has(spot) { model.pegs.push(spot) }
+  }
+
+  true
+}
+
+test "pegs, g and u agree with a crew that keeps its pegs on paper and presses t" (
+  is_wild: Bool,
+  actions: Actions,
+) {
+  set_time_limit(120s)
+  var player = Player(1, is_wild), model = Model { game: Game(1, is_wild) }, past = List<Model>()
+  for action in actions {
+    before = model
+    can_be_undone = match action {
+      :peg(from, to) => {
+        go_near(edit player, from)
+        peg_both(edit player, edit model, 12 + to % 4, 19 - to / 4)
+      }
+      :peg_far => peg_both(edit player, edit model, 13, 0)
+      :work(near, number) => {
+        (key, job) = controls.job_keys[number]
+        go_near(edit player, near)
+        player.press("{key}")
+        model.work(player.app.cursor, job)
+      }
+      :build => {
+        player.press("g")
+        for peg in before.pegs {
+          if not model.work(peg, :build(:trail)) { break }
+        }
+
+        model != before
+      }
+      :undo => {
+        player.press("u")
+        if past.pop() is some(earlier) { model = earlier }
+        false
+      }
+      :end_month => {
+        player.press("\ryf{escape}")
+        model.game.finish_month()
+        past.clear()
+        false
+      }
+    }
+
+    if can_be_undone { past.push(before) }
+    game = player.app.game
+    expect game.pegs == model.pegs and game.slope == model.game.slope
+    expect game.crew == model.game.crew and game.crowd == model.game.crowd
+  }
 }

@@ -67,7 +67,7 @@ test "a small terminal shows as much of the question as it has room for" {
 test "after staying, everything is as it was, with whatever was open" {
   set_time_limit(120s)
   var player = Player()
-  screen = player.press(each("d ", "db", "d?", "d\r", "\ryf\r", "\ryf".repeat(7)))
+  screen = player.press(each("d ", "db", "dp-l", "d?", "d\r", "\ryf\r", "\ryf".repeat(7)))
   before = player.app
   player.resize(small)
   player.press("qd\r?f")
@@ -134,7 +134,7 @@ test "other keys do nothing at that question, and going back to work changes not
   screen = player.press("b ")
   before = player.app
   question = player.press("\r")
-  expect player.press("\rtsdbxu hjkl7913\tvV?fY") == question
+  expect player.press("\rtsdbxupg+- hjkl7913\tvV?fY") == question
   expect player.press(each("n", "\x1b", "q")) == screen
   expect player.app == before and not player.session.has_quit()
 }
@@ -144,6 +144,10 @@ table Step | keys: Str | size: (Int, Int)? {
   work     | "d"       | none
   refused  | "b"       | none
   undo     | "u"       | none
+  draw     | "p"       | none
+  peg      | "klllpp"  | none
+  build    | "g"       | none
+  clear    | "x"       | none
   enter    | "\r"      | none
   skip     | "f"       | none
   help     | "?"       | none
@@ -186,7 +190,12 @@ test "on any screen, a game that has begun ends just when the player is asked an
   steps: Steps,
 ) {
   set_time_limit(120s)
-  opening: List<Step> = if each(true, false) { [:work] } else { [:enter, :yes] }
+  opening: List<Step> = match each(0..3) {
+    0 => [:work]
+    1 => [:enter, :yes]
+    else => [:peg]
+  }
+
   var player = after_steps(opening + steps)
   if player.app.game == Game(1) { return }
 
@@ -203,7 +212,7 @@ test "on any screen, a whole month is given up just when the player is asked and
   opening: List<Step> = if each(true, false) { [] } else { [:work, :enter, :skip] }
   var player = after_steps(opening + steps)
   game = player.app.game
-  if game.phase is not :working or not player.app.undo_stack.is_empty() { return }
+  if game.phase is not :working or game.crew.hours_worked > 0 { return }
 
   was_asked = player.press("").contains(trail_question)
   for_each_key(player, (key, next) => {

@@ -56,6 +56,15 @@ test "with 256 colors, nothing that's drawn in a month or on quitting is hidden"
   player.press("\r")
   expect_every_mark_to_show(edit player)
 
+  slope = player.app.game.slope
+  player.app.cursor = slope.trailhead
+  player.press("p+++")
+  player.app.cursor = slope.viewpoint
+  screen = player.press("ppj")
+  expect screen.contains("┬") and screen.contains("◆")
+  expect_every_mark_to_show(edit player)
+
+  player.press("\x1b")
   player.press("\ry")
   while player.app.game.crowd.descending.is_empty() { player.app.advance() }
   expect_every_mark_to_show(edit player)
