@@ -72,7 +72,7 @@ const story = """
   Walkers climb from P to ★ by whatever way suits them, and turn back if
   it's too hard. Boots kill plants, bare ground sheds rain, rain digs
   gullies, and gullies drive walkers onto fresh ground. Get people to the
-  top, and keep the soil on the mountain.
+  top, and keep the soil on the mountain. --wild starts with no trail.
   """
 
 table advice(structure: Structure) -> Str {
@@ -87,7 +87,10 @@ const keys = """
 
   Arrows, hjkl  Move. 7, 9, 1 and 3 go diagonally, as on a number pad.
   Space         Start or stop repeating the last job as you move.
-  u             Take back one of this month's jobs.
+  p             Start a line, and again to peg it, or Esc to cancel.
+                + and - set its steepest grade. x pulls a peg for free.
+  g             Lay trail on the pegs in order, as far as time allows.
+  u             Take back a job, a whole g, a line or a pulled peg.
   Tab           See the routes, the water, the footfalls or the soil.
   Enter         Open the trail for the month. Unused hours are lost.
                 With no work done, it asks first.

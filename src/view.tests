@@ -181,6 +181,9 @@ test "the help fits on the screen, and holds up the month while it's open" {
   text = player.press("\ry?")
   expect text.contains("Boots kill plants")
     and text.contains("With no work done, it asks first.")
+    and text.contains("--wild")
+    and text.contains("x pulls a peg for free.")
+    and text.contains("Lay trail on the pegs")
     and text.contains("Press Enter")
     and not text.contains("…")
 
