@@ -1,4 +1,6 @@
 // The line that a crew would peg out between two squares: the shortest that keeps to a grade.
+part proofs/lines
+
 import ./crew { hours_for }
 import ./grid { Spot, spot_count }
 import ./slope { Slope }
@@ -21,13 +23,91 @@ fn is_barred(slope: Slope, from: Spot, to: Spot) -> Bool {
       and is_blocked(slope, grid.at(grid.column(to), grid.row(from))))
 }
 
+spec fn is_clear(slope: Slope, spot: Spot) -> Bool { slope.plots[spot].obstacle is none }
+
+// A stride joins two clear squares, doesn't pass between two obstacles, and has a grade that rounds
+// down to no more than the limit. On a straight stride, the squares "beside" it are its own ends.
+spec fn is_allowed(slope: Slope, limit: Int, from: Spot, to: Spot) -> Bool {
+  opaque
+
+  rise = slope.ground.height(to) - slope.ground.height(from)
+  grid.are_neighbors(from, to)
+    and is_clear(slope, from)
+    and is_clear(slope, to)
+    and (is_clear(slope, grid.at(grid.column(from), grid.row(to)))
+      or is_clear(slope, grid.at(grid.column(to), grid.row(from))))
+    and max(rise, -rise) * 100 < (limit + 1) * grid.length(from, to)
+}
+
+spec fn squared_grade(slope: Slope, from: Spot, to: Spot) -> Int {
+  opaque
+
+  rise = slope.ground.height(to) - slope.ground.height(from)
+  percent = max(rise, -rise) * 100 / grid.length(from, to)
+  percent * percent
+}
+
+spec fn is_line(slope: Slope, limit: Int, from: Spot, to: Spot, line: [Spot]) -> Bool {
+  if line.first() != from { return false }
+  second = line.get(1) else return from == to and is_clear(slope, to)
+  is_allowed(slope, limit, from, second) and is_line(slope, limit, second, to, line[1..])
+}
+
+spec fn distance(line: [Spot]) -> Int {
+  if line.size < 2 { 0 } else { grid.length(line[0], line[1]) + distance(line[1..]) }
+}
+
+spec fn strain(slope: Slope, line: [Spot]) -> Int {
+  if line.size < 2 {
+    0
+  } else {
+    squared_grade(slope, line[0], line[1]) + strain(slope, line[1..])
+  }
+}
+
 // Returns the line's squares, with both of its ends, or none if there's no such line.
 pub fn shortest(slope: Slope, limit: Limit, from: Spot, to: Spot) -> List<Spot>? {
+  // A line keeps to its limit and clear of obstacles.
+  claim if result is some(line) {
+    is_line(slope, limit, from, to, line) and every spot in line { is_clear(slope, spot) }
+  }
+
+  // If there's any such line, one is found. None is shorter, or as short with less strain.
+  claim every other: List<Spot> {
+    if is_line(slope, limit, from, to, other) {
+      result is some(line)
+        and distance(line) <= distance(other)
+        and (distance(line) < distance(other) or strain(slope, line) <= strain(slope, other))
+    }
+  }
+
   if is_blocked(slope, from) { return none }
 
   ways = search(slope, limit, from)
-  var line: List<Spot> = [to]
-  while line[0] != from { line.insert(0, (try ways[line[0]]).previous) }
+  prove every other: List<Spot> {
+    if is_line(slope, limit, from, to, other) {
+      is_reached_within(ways[to], distance(other), strain(slope, other))
+    }
+  } by {
+    no_line_is_better(slope, limit, ways, from, to, other, 0, 0)
+  }
+
+  best = try ways[to]
+  var line: List<Spot> = [to], way = best
+  while line[0] != from {
+    invariant line.size > 0, ways[line[0]] == way, is_line(slope, limit, line[0], to, line)
+    invariant every spot in line { is_clear(slope, spot) }
+    invariant is_no_worse(
+      way.distance + distance(line),
+      way.strain + strain(slope, line),
+      best.distance,
+      best.strain,
+    )
+
+    line.insert(0, way.previous)
+    way = ways[way.previous] else panic("a way leads back to the start")
+  }
+
   line
 }
 
@@ -40,13 +120,33 @@ type Ways = [Way?; spot_count]
 
 // Spreads out from a spot, and goes on from each one whose way improves, until none does.
 fn search(slope: Slope, limit: Limit, from: Spot) -> Ways {
+  proved require is_clear(slope, from)
+
+  claim leads_back(slope, limit, from, result)
+  claim every spot in 0..spot_count { is_explored(slope, limit, result, spot) }
+
   var ways: Ways = [none; spot_count], pending: List<Spot> = [from]
   ways[from] = Way { distance: 0, strain: 0, previous: from }
   while not pending.is_empty() {
+    invariant leads_back(slope, limit, from, ways)
+    invariant every each in 0..spot_count {
+      pending.has(each) or is_explored(slope, limit, ways, each)
+    }
+
     spot = pending.remove(0)
     so_far = ways[spot] else panic("a pending spot has been reached")
-    for next in grid.neighbors(spot) {
+    for done, next in grid.neighbors(spot) {
+      invariant ways[spot] == so_far, leads_back(slope, limit, from, ways)
+      invariant every each in 0..spot_count {
+        each == spot or pending.has(each) or is_explored(slope, limit, ways, each)
+      }
+
+      invariant every each in grid.neighbors(spot)[..done] {
+        is_tried(slope, limit, ways, spot, each)
+      }
+
       steepness = grade(slope, spot, next)
+      proof stride_is_judged_rightly(slope, limit, spot, next)
       if steepness > limit or is_barred(slope, spot, next) { continue }
 
       way = Way {
