@@ -1,8 +1,11 @@
 // One slope through the months. In each, the crew works, the walkers come, and then a storm does.
+part proofs/game
+
 import ./calendar { Date, Forecast }
 import ./crew { Crew, Job, Refusal, hours_for }
 import ./grid { Spot }
-import ./slope { Slope }
+import ./ground { Ground }
+import ./slope { Plot, Slope, Work }
 import ./storm
 import ./terrain
 import ./walkers { Crowd }
@@ -44,6 +47,11 @@ pub type Game {
   // Nobody is on the slope while the crew works or the rain falls.
   claim @phase is :walking or (@crowd.climbing.is_empty() and @crowd.descending.is_empty())
 
+  // A square has at most one peg, and only if it's unpaved and has no obstacle.
+  claim every peg in @pegs {
+    @pegs.count(each => each == peg) == 1 and can_pave(@slope.plots[peg])
+  }
+
   // Each month begins with a record of the tally, and its visitors set out once each.
   claim @tallies.size == @date.index + 1
   claim @tallies.last() is some(start) and match @phase {
@@ -54,6 +62,8 @@ pub type Game {
       == start.walkers() + min(@strides.ceil_div(strides_between_arrivals), @forecast.visitors.size)
     :raining(_) => @crowd.set_out == start.walkers() + @forecast.visitors.size
   }
+
+spec fn can_pave(plot: Plot) -> Bool { plot.obstacle is none and not plot.is_tread() }
 
 pub fn Game.new(seed: Int, is_wild: Bool = false) -> Game {
   date = Date { index: 0 }
@@ -82,6 +92,21 @@ pub fn Game.recent_tally(self, months: Size) -> Tally {
   @tallies[@date.index].since(@tallies[@date.index - months])
 }
 
+// Says that trail has been laid on these squares, and that the slope is otherwise as it was.
+spec fn has_laid_trail(before: Slope, after: Slope, squares: [Spot]) -> Bool {
+  after == Slope { ..before, plots: after.plots } and every spot: Spot {
+    after.plots[spot]
+      == if squares.has(spot) {
+        Plot { ..before.plots[spot], plants: 0, work: Work { structure: :trail } }
+      } else {
+        before.plots[spot]
+      }
+  }
+}
+
+// The hours that trail takes on an unpaved square.
+spec fn trail_hours(ground: Ground, spot: Spot) -> Int { 1 + ground.gully_depth(spot) / 15 }
+
 // On a pegged square, clearing only pulls the peg.
 pub fn Game.pulls_peg(self, spot: Spot, job: Job) -> Bool { job is :clear and @pegs.has(spot) }
 
@@ -96,8 +121,24 @@ pub fn Game.work(edit self, spot: Spot, job: Job) {
   }
 
   // Pulling a peg is free, and leaves whatever is built there.
-  claim if (old self).pulls_peg(spot, job) {
-    succeeds and @crew == old @crew and @slope == old @slope
+  claim if (old self).pulls_peg(spot, job) { succeeds and self == Game { ..old self, pegs: @pegs } }
+
+  // A peg goes just when it's pulled or paved, and the others keep their order.
+  claim @pegs
+    == if (old self).pulls_peg(spot, job) or @slope.plots[spot].is_tread() {
+      (old @pegs).filter(peg => peg != spot)
+    } else {
+      old @pegs
+    }
+
+  // What `t` does on an unpaved square, in the same terms as `build_on_pegs`.
+  claim if job == :build(:trail) and can_pave((old @slope).plots[spot]) {
+    spec hours = trail_hours((old @slope).ground, spot)
+    succeeds == (hours <= (old @crew).hours_left())
+      and if succeeds {
+        has_laid_trail(old @slope, @slope, [spot])
+          and @crew.hours_worked == (old @crew).hours_worked + hours
+      }
   }
 
   is_pulling = @pulls_peg(spot, job)
@@ -108,6 +149,14 @@ pub fn Game.work(edit self, spot: Spot, job: Job) {
 // Pegs each unpaved square of a line that has no peg yet.
 pub fn Game.peg(edit self, line: [Spot]) {
   require @phase is :working
+  require line.all(spot => @slope.plots[spot].obstacle is none)
+
+  // Pegs take no hours and change nothing else, and earlier ones keep their places.
+  claim self == Game { ..old self, pegs: @pegs }, (old @pegs).is_prefix_of(@pegs)
+  claim every spot: Spot {
+    @pegs.has(spot)
+      == ((old @pegs).has(spot) or (line.has(spot) and not @slope.plots[spot].is_tread()))
+  }
 
   for spot in line {
     if not @slope.plots[spot].is_tread() { @pegs.push_unique(spot) }
@@ -119,10 +168,35 @@ pub fn Game.peg(edit self, line: [Spot]) {
 pub fn Game.build_on_pegs(edit self) -> Size {
   require @phase is :working
 
+  claim if fails { self == old self }
+  claim self == Game { ..old self, slope: @slope, crew: @crew, pegs: @pegs }
+
+  // It leaves the slope and the hours that `t` would on the first pegs, and the rest stay.
+  claim if succeeds {
+    1 <= result <= (old @pegs).size
+      and @pegs == (old @pegs)[result..]
+      and has_laid_trail(old @slope, @slope, (old @pegs)[..result])
+      and @crew.hours_worked
+        == (old @crew).hours_worked
+          + (old @pegs)[..result].sum(peg => trail_hours((old @slope).ground, peg))
+  }
+
+  // It only stops, or is refused, when there's no peg left or no time for the next.
+  claim if @pegs.first() is some(next) { trail_hours(@slope.ground, next) > @crew.hours_left() }
+
   if @pegs.is_empty() { fail Refusal.no_pegs }
 
   var laid: Size = 0
   while @pegs.first() is some(peg) {
+    invariant self == Game { ..old self, slope: @slope, crew: @crew, pegs: @pegs }
+    invariant laid > 0 or self == old self
+    invariant laid <= (old @pegs).size, @pegs == (old @pegs)[laid..]
+    invariant has_laid_trail(old @slope, @slope, (old @pegs)[..laid])
+    invariant @crew.hours_worked
+      == (old @crew).hours_worked
+        + (old @pegs)[..laid].sum(each => trail_hours((old @slope).ground, each))
+
+    proof only_the_first_goes(@pegs, peg)
     @work(peg, :build(:trail)) catch :out_of_time(needed) {
       if laid == 0 { fail Refusal.no_time_for_peg(needed) }
       break
@@ -139,6 +213,9 @@ pub fn Game.build_on_pegs(edit self) -> Size {
 pub fn Game.advance(edit self) {
   // Soil only moves downhill.
   claim @slope.ground.has_only_sunk_since((old @slope).ground)
+
+  // Pegs last.
+  claim @pegs == old @pegs
 
   // The crew gets no more time until the month is over.
   claim @crew == old @crew or @date == (old @date).next()
