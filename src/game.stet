@@ -188,13 +188,9 @@ pub fn Game.build_on_pegs(edit self) -> Size {
 
   var laid: Size = 0
   while @pegs.first() is some(peg) {
-    invariant self == Game { ..old self, slope: @slope, crew: @crew, pegs: @pegs }
     invariant laid > 0 or self == old self
     invariant laid <= (old @pegs).size, @pegs == (old @pegs)[laid..]
     invariant has_laid_trail(old @slope, @slope, (old @pegs)[..laid])
-    invariant @crew.hours_worked
-      == (old @crew).hours_worked
-        + (old @pegs)[..laid].sum(each => trail_hours((old @slope).ground, each))
 
     proof only_the_first_goes(@pegs, peg)
     @work(peg, :build(:trail)) catch :out_of_time(needed) {

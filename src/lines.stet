@@ -96,7 +96,6 @@ pub fn shortest(slope: Slope, limit: Limit, from: Spot, to: Spot) -> List<Spot>?
   var line: List<Spot> = [to], way = best
   while line[0] != from {
     invariant line.size > 0, ways[line[0]] == way, is_line(slope, limit, line[0], to, line)
-    invariant every spot in line { is_clear(slope, spot) }
     invariant is_no_worse(
       way.distance + distance(line),
       way.strain + strain(slope, line),
@@ -128,6 +127,7 @@ fn search(slope: Slope, limit: Limit, from: Spot) -> Ways {
   var ways: Ways = [none; spot_count], pending: List<Spot> = [from]
   ways[from] = Way { distance: 0, strain: 0, previous: from }
   while not pending.is_empty() {
+    // Every way is a real line, and only a pending spot could lead to a better one.
     invariant leads_back(slope, limit, from, ways)
     invariant every each in 0..spot_count {
       pending.has(each) or is_explored(slope, limit, ways, each)

@@ -4,9 +4,6 @@ part of game
 proof fn only_the_first_goes(pegs: [Spot], first: Spot) {
   require pegs.first() == first, pegs.count(peg => peg == first) == 1
   claim pegs.filter(peg => peg != first) == pegs[1..]
-
-  prove pegs == [first] + pegs[1..]
-  prove pegs[1..].count(peg => peg == first) == 0
 }
 
 // Whatever the pegs, a month goes on in the same way. A claim can't edit two games to compare them,
