@@ -39,20 +39,24 @@ Each item ends with where its proof stops.
 - **Every walker is counted once.** Each month's tally has as many walkers as were forecast, as reaching the top or as turning back. Just those who stand at the viewpoint are counted as reaching it. Nobody is on the slope while the crew works or the rain falls. That the rest turn back just when their patience runs out is only tested.
 - **The view of likely routes says "giving up"** just when a climb takes more than that kind of walker's usual patience. Adding up the climb is only tested.
 - **The crew never works more hours than its month has,** which is two to four workdays. A job takes the time that's quoted for it and changes only its own square, and one that's refused changes nothing. The quotes themselves, and which jobs make no sense, are only tested.
+- **A line keeps to its limit and clear of obstacles, and no such line is shorter.** Among equally short ones it has the least sum of squared grades, and the search finds none only if none exists. That the screen shows that line, with its steepest grade and its hours, is only tested.
+- **Pegs are only a plan.** Pegging and pulling change nothing but the pegs. Each step of a month goes the same way with or without them, and leaves them as they were. A square has at most one, and only if it's unpaved and has no obstacle. That a line's new pegs are in its order, and that `u` restores them, is only tested.
+- **`g` leaves just the slope and hours that `t` would** on the first pegs, and the other pegs stay in order. It stops only when there's no peg left or no time for the next, and if it's refused it changes nothing. That the keys call for those jobs is only tested.
 - **Boots kill plants, bare ground sheds water and gullies are rough.**
   - Each square that a walker steps on loses plants, if it has any.
   - Ground with fewer plants never sheds less of the rain that falls on it, and bare ground sheds more than twice as much as a meadow. Where neither has a drain, it also sheds more in all when the same water runs onto both. Adding that up down the slope is only tested.
   - A gully is rougher than the same square without one, unless a tread covers it. That this is enough to drive walkers onto fresh ground is only tested.
 - **With 256 colors, no mark has its background's color,** whichever two colors it was meant to have. Only a mark that would be hidden changes color for that. On the season's report, a worn square differs in color from an unworn one that shares its character. That the views, the legends, the help, the report and the farewell are drawn in those colors is only tested.
 
-The claims share some definitions with the code, and those are only tested: which squares touch and how far apart they are, which are on the bottom edge, what a diagonal stride has to push past, what counts as bare, a meadow or a gully, and which of the 256 colors stands for a true one.
+The claims share some definitions with the code, and those are only tested: which squares touch and how far apart they are, which are on the bottom edge, what a diagonal stride has to push past, what counts as bare, a meadow, a gully or paved, and which of the 256 colors stands for a true one.
 
-The proofs are about calls that return. That the search finds a route, that a month ends and that nothing panics are only tested, and indexes and overflow are checked at run time wherever the compiler can't rule them out.
+The proofs are about calls that return. That the search finds a route, that the search for a line ends, that a month ends and that nothing panics are only tested, and indexes and overflow are checked at run time wherever the compiler can't rule them out.
 
 ## What's only tested
 - Shortcuts become gullies, and steps, drains and brush do their jobs. Plants grow back, structures decay and drains silt up.
 - The same seed and the same jobs give the same game, however much is watched, skipped or undone, and however often you're asked and go back. Generated keys are compared with a replay that has no interface.
 - Short of Ctrl-C, no key ends a game that has begun, or gives up a whole month's workdays, until you've been asked and have agreed. After generated keys and resizes, every key that the screen listens for is tried.
-- No pine or boulder hinders the old trail, on generated slopes.
+- Generated lines, jobs, `g`s and `u`s are compared with a crew that keeps its pegs on paper and builds square by square.
+- No pine or boulder hinders the old trail, and a wild slope differs only in that trail, on generated slopes.
 - Crowds grow with the seasons, and the goals are judged rightly. That they can be met is tested on two slopes.
 - The screen and the keys. Over two seasons on one slope, the tallies in the sidebar, the news, the season's report and the farewell are compared with ones that are counted afresh. The maps are checked by their marks, and the report's by their colors too. With 256 colors, whole screens on four slopes are searched for hidden marks. Other colors are hardly tested.

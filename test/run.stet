@@ -27,7 +27,13 @@ fn main() {
   terminal = Exec.stream(child, :input) else panic("it has no terminal")
   var screen = tui.Pane.new(80, 24, 0)
   wait_for(terminal, edit screen, "trailhead")
-  terminal.add("d".bytes)
+
+  // A key is held while a line is drawn over the likely routes, which are the slowest view.
+  terminal.add("\tp{"kj".repeat(100)}{"k".repeat(19)}".bytes)
+  wait_for(terminal, edit screen, "25 squares, 25% at the steepest, 15 hours")
+  terminal.add("pg".bytes)
+  wait_for(terminal, edit screen, "Laid 15 squares")
+  terminal.add("uuV{"j".repeat(19)}d".bytes)
   wait_for(terminal, edit screen, "29 h left")
   terminal.add("\r".bytes)
   wait_for(terminal, edit screen, "h↑")
