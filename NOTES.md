@@ -1,11 +1,11 @@
 # Notes
 
 ## Open questions
-None.
+- **Should the crew be able to rake soil uphill?** The ticket for raking takes soil from any of the eight neighbors, even one below the gully. But SPEC.md says that soil moves only downhill (rule 2), and the ticket doesn't lift that, so the rule is kept. A neighbor that isn't at least 2 cm higher than the gully is passed over, and raking stops before the gully would become the higher of the two. Wherever the ticket's move is downhill, it's made just as written.
 
 ## Rules that must always hold
 1. **No soil appears or vanishes.** Each whole unit that leaves a spot lands on another, or is counted as lost off the map.
-2. **Soil only moves downhill.**
+2. **Soil only moves downhill,** even when it's raked.
 3. **Walkers please themselves.** Each takes the route that's cheapest by their own costs for distance, steepness and rough ground, whether or not it's a trail.
 4. **Every walker is counted once,** and as reaching the top only if they stood there.
 5. **The crew can't work more hours than the month has,** and a job that's refused costs nothing and changes nothing.
@@ -16,10 +16,15 @@ None.
 10. **A line keeps to its limit and clear of obstacles, and no such line is shorter.** "No line" means that none exists.
 11. **Pegs are only a plan.** Walkers, rain and the tally are the same with or without them.
 12. **`g` leaves just the slope and hours that pressing `t` on those squares would.**
+13. **A raked gully gains just what its neighbor loses,** and no other square changes.
+14. **Raking never makes a new gully,** or fills one above where it began.
 
 ## Other rules
 - A unit of soil is a layer 1 cm deep on one 3 m square. Soil leaves only by the bottom edge, and a gully stops at bedrock.
-- The crew never carries soil, so only silt from above can fill a gully. Brush catches it.
+- A gully is filled by silt from above, which brush catches, or by raking.
+- `r` takes 1 hour, and rakes soil into a gully, even one that's built on, from one of the eight squares around it. Plants, structures and pegs stay as they are.
+- A neighbor can spare its soil down to 5 cm below where it began, or none if it has a pine, a boulder or anything built. Of those that are high enough, the one with the most to spare gives, and a tie goes to the first in reading order. It gives the least of what it can spare, what the gully has lost, and half the difference in their heights, rounded down.
+- `r` is refused, with the first reason that applies: a pine or a boulder, no gully, no soil to be had, or no hour left.
 - A square is a gully once it's 8 cm below where it began, even under a trail or new plants. Walkers mind it from that depth on, though a tread smooths it over for as long as the tread is sound.
 - A walker chooses the whole way up on setting out, and the whole way down on turning around. Steepness counts for less going down, so more corners are cut then.
 - Nothing is impassable. Brush, pines and boulders are just very rough, and brush that's walked on is soon flattened.
