@@ -26,6 +26,7 @@ pub const job_keys: List<(Char, Job)> = [
   ('d', :build(:drain)),
   ('b', :build(:brush)),
   ('x', :clear),
+  ('r', :rake),
 ]
 
 pub fn handle(edit app: App) {

@@ -4,13 +4,15 @@ import ./slope { Plot, Slope, Structure, Work }
 
 pub const hours_per_workday = 8
 
-pub type Job = build(Structure) | clear
+pub type Job = build(Structure) | clear | rake
 
 pub type Refusal =
   | obstructed
   | landmark
   | already_sound
   | nothing_to_clear
+  | not_a_gully
+  | no_soil_to_rake
   | out_of_time(needed: Size)
   | no_pegs
   | no_time_for_peg(needed: Size)
@@ -23,9 +25,28 @@ pub table hours_to_build(structure: Structure) -> Size {
 }
 
 pub const hours_to_clear = 1
+pub const hours_to_rake = 1
 
 // A tread takes an hour longer for each this many centimeters that its spot is gullied.
 const gully_cm_per_hour = 15
+
+// Raking can take a spot down to this many centimeters below where it began.
+const deepest_scrape = 5
+
+fn spare_soil(slope: Slope, spot: Spot) -> Size {
+  plot = slope.plots[spot]
+  if plot.obstacle is not none or plot.work is not none { return 0 }
+  min(max(slope.ground.gain(spot) + deepest_scrape, 0), slope.ground.soil(spot))
+}
+
+// The neighbor with the most soil to spare. Soil only moves downhill, even when it's raked, so this
+// passes over any that would be lower than the gully after giving it one unit.
+fn rake_source(slope: Slope, gully: Spot) -> Spot? {
+  grid.neighbors(gully)
+    .filter(next => slope.ground.height(next) - slope.ground.height(gully) >= 2)
+    .filter(next => spare_soil(slope, next) > 0)
+    .min_by(next => (-spare_soil(slope, next), next))
+}
 
 // Returns how long a job would take, or fails if it can't be done at that spot. Mending a structure
 // takes half as long as building it.
@@ -34,6 +55,12 @@ pub fn hours_for(slope: Slope, spot: Spot, job: Job) -> Size {
 
   plot = slope.plots[spot]
   if plot.obstacle is not none { fail Refusal.obstructed }
+  if job is :rake {
+    if slope.wear(spot) is not :gully { fail Refusal.not_a_gully }
+    if rake_source(slope, spot) is none { fail Refusal.no_soil_to_rake }
+    return hours_to_rake
+  }
+
   :build(structure) = job else {
     if plot.work is none { fail Refusal.nothing_to_clear }
     return hours_to_clear
@@ -82,11 +109,12 @@ pub fn Crew.work(edit self, edit slope: Slope, spot: Spot, job: Job) {
     match job {
       :build(structure) => slope.plots[spot].work == Work { structure, condition: 100 }
       :clear => slope.plots[spot].work is none
+      :rake => slope.ground.soil(spot) > (old slope).ground.soil(spot)
     }
   }
 
-  // No job moves soil, touches another spot or lengthens the month.
-  claim slope.ground == (old slope).ground, @workdays == old @workdays
+  // Only raking moves soil, and no job touches another plot or lengthens the month.
+  claim job is :rake or slope.ground == (old slope).ground, @workdays == old @workdays
   claim every other in 0..spot_count {
     other == spot or slope.plots[other] == (old slope).plots[other]
   }
@@ -102,5 +130,12 @@ pub fn Crew.work(edit self, edit slope: Slope, spot: Spot, job: Job) {
       if structure.is_tread { plot.plants = 0 }
     }
     :clear => plot.work = none
+    :rake => rake(edit slope, spot)
   }
+}
+
+fn rake(edit slope: Slope, gully: Spot) {
+  source = rake_source(slope, gully) else panic("hours_for found soil to rake")
+  wanted = min(spare_soil(slope, source), slope.ground.gully_depth(gully))
+  _ = slope.ground.slide(source, gully, wanted)
 }

@@ -113,7 +113,7 @@ pub fn Game.pulls_peg(self, spot: Spot, job: Job) -> Bool { job is :clear and @p
 pub fn Game.work(edit self, spot: Spot, job: Job) {
   require @phase is :working
 
-  claim @slope.ground == (old @slope).ground
+  claim job is :rake or @slope.ground == (old @slope).ground
   claim if fails { self == old self }
   claim if succeeds {
     (old self).pulls_peg(spot, job)

@@ -3,7 +3,9 @@ import extra/term_ui as ui
 import extra/tui { Run, Style }
 import ./app { App }
 import ./controls
-import ./crew { Crew, Job, hours_for, hours_per_workday, hours_to_build, hours_to_clear }
+import ./crew {
+  Crew, Job, hours_for, hours_per_workday, hours_to_build, hours_to_clear, hours_to_rake,
+}
 import ./lenses { LegendEntry }
 import ./tiles
 import ./walkers { Kind }
@@ -17,7 +19,6 @@ pub fn show(app: App) {
     for (key, job) in controls.job_keys { show_job(app, key, job) }
     show_pegs(app)
     show_tally(app)
-    ui.label("")
     show_legend(app)
   })
 }
@@ -44,6 +45,7 @@ fn show_job(app: App, key: Char, job: Job) {
     }
     :clear if pulls_peg => (tiles.peg.run(app.palette), "pull", 0)
     :clear => (Run { text: "  " }, "clear", hours_to_clear)
+    :rake => (Run { text: "  " }, "rake", hours_to_rake)
   }
 
   hours: Size? = if pulls_peg {

@@ -2,6 +2,7 @@ import ./crew { Job }
 import ./game { Game }
 import ./grid { Spot }
 import ./helpers { figures }
+import ./lenses { Lens }
 import ./player { Player }
 import ./report
 
@@ -126,6 +127,19 @@ test "Tab goes around the views, and looking changes nothing" {
   expect player.press("\x1b[Z").contains("Soil moved") and player.app.game == game
 }
 
+test "the sidebar lists raking, and leaves room for each view's legend and the lines below the map" {
+  var player = Player(is_wild: true)
+  player.press(each("", "pp"))
+  for _ in Lens.all {
+    rows = player.press("\t").lines()
+    expect rows[8].ends_with("r    rake 1 h")
+    expect rows[21].starts_with("[] trailhead") and rows[23].contains("q quit")
+    for i, entry in player.app.lens.legend(player.app.game.slope) {
+      expect rows[16 + i].ends_with(entry.meaning)
+    }
+  }
+}
+
 test "the likely routes change as soon as brush is laid across a shortcut" {
   var player = Player()
   before = player.press("\t")
@@ -242,6 +256,7 @@ fn key_for(job: Job) -> Str {
   match job {
     :build(structure) => structure.name.first_bytes(1)
     :clear => "x"
+    :rake => "r"
   }
 }
 

@@ -25,6 +25,8 @@ fn refusal(reason: Refusal) -> Text {
     :landmark => "The trailhead and the viewpoint have to stay open."
     :already_sound => "That needs no mending."
     :nothing_to_clear => "Nothing is built there."
+    :not_a_gully => "That isn't a gully."
+    :no_soil_to_rake => "No higher square beside this gully has soil to spare."
     :out_of_time(needed) => {
       "That takes {needed} h, which the crew doesn't have. Enter opens the trail."
     }
