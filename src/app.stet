@@ -14,6 +14,7 @@ pub type Notice =
   | blocked_start
   | no_line(Limit)
   | built(squares: Size, pegs_left: Size)
+  | raked(units: Size)
 
 pub data App {
   game: Game,
@@ -54,6 +55,10 @@ pub fn App.work(edit self, job: Job) {
   @game.work(@cursor, job) catch refusal {
     @notice = :refused(refusal)
     return
+  }
+
+  if job is :rake {
+    @notice = :raked(@game.slope.ground.soil(@cursor) - before.slope.ground.soil(@cursor))
   }
 
   @undo_stack.push((@cursor, before))

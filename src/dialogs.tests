@@ -134,7 +134,7 @@ test "other keys do nothing at that question, and going back to work changes not
   screen = player.press("b ")
   before = player.app
   question = player.press("\r")
-  expect player.press("\rtsdbxupg+- hjkl7913\tvV?fY") == question
+  expect player.press("\rtsdbxrupg+- hjkl7913\tvV?fY") == question
   expect player.press(each("n", "\x1b", "q")) == screen
   expect player.app == before and not player.session.has_quit()
 }

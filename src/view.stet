@@ -59,7 +59,7 @@ fn screen(app: App) {
 
   ui.label(wording.square(game, app.cursor))
   if app.notice is some(notice) {
-    color: tui.Color = if notice is :built(_, _) { :green } else { :red }
+    color: tui.Color = if notice is :built(_, _) | :raked(_) { :green } else { :red }
     ui.label(wording.notice(notice), style: Style { color, bold: true })
   } else if app.line_start is not none {
     ui.label(wording.line(game.slope, app.limit, app.line()), style: bold)

@@ -16,6 +16,7 @@ pub fn notice(answer: Notice) -> Text {
       pegs = pegs_left.with_noun("peg", "pegs")
       "Laid {squares.with_noun("square", "squares")} of trail, with {pegs} left."
     }
+    :raked(units) => "Raked in {units.with_noun("unit", "units")} of soil."
   }
 }
 
