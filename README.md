@@ -16,6 +16,7 @@ It needs a terminal of at least 80 by 24, and looks best in true color. The game
 | Arrows, `hjkl` | Move. `7`, `9`, `1` and `3` go diagonally, as on a number pad |
 | `t` `s` `d` `b` | Lay or mend trail, steps, a drain or brush |
 | `x` | Clear what's built. On a pegged square it only pulls the peg, for free |
+| `r` | Rake soil into the gully at the cursor, from a higher square beside it. It takes 1 hour |
 | Space | Start or stop repeating the last job as you move |
 | `p` | Start a line at the cursor. Move to its other end, and press `p` again to peg it, or Esc to cancel |
 | `+`, `-` | While drawing, change the line's limit by 5, from 10% to 40%. It starts at 25% |
@@ -29,6 +30,8 @@ It needs a terminal of at least 80 by 24, and looks best in true color. The game
 To begin, press Tab twice, and put drains where the streams run along the trail. The views change as you build.
 
 To cut a new trail, press `p` and move. The line (`◆◆`) is the shortest way that keeps clear of pines and boulders with no stride steeper than the limit, so it zigzags where it has to. Below the map are its squares, its steepest grade and the hours that it would take. Pegging it puts a peg (`┬`) on each square that has no trail, steps or drain. Pegs take no hours, and stay until you pave or pull them, so you can build a long line with `g` over several months.
+
+To fill a gully, press `r` on it. The soil comes from whichever higher neighbor has the most to spare, so a heap of silt goes first. A square can spare its soil down to 5 cm below where it began, unless it has a pine, a boulder or something built. Soil only moves downhill, so a heap below the gully is no use.
 
 ## What's proved
 Each item ends with where its proof stops.

@@ -1,4 +1,5 @@
-import ./ground { Ground }
+import ./game { Game }
+import ./ground { Ground, Layers }
 import ./helpers { meadow }
 import ./slope { Obstacle }
 
@@ -164,4 +165,62 @@ test "only a gully can be raked, and not under a pine or a boulder" {
   var slope = with_gully(8)
   slope.plots[spot].obstacle = each(Obstacle.all)
   expect hours_for(slope, spot, :rake) fails :obstructed
+}
+
+// Rakes one unit at a time, and returns the layers that are left, or none if it's refused.
+fn rake_by_hand(slope: Slope, gully: Spot) -> List<Layers>? {
+  began = slope.ground.original
+  var layers = copy slope.ground.layers, best: Spot? = none, most = 0
+  if slope.plots[gully].obstacle is not none or layers[gully].soil > began[gully].soil - 8 {
+    return none
+  }
+
+  for down in -1..=1 {
+    for right in -1..=1 {
+      next = grid.offset(gully, right, down) else continue
+      if slope.plots[next].obstacle is not none or slope.plots[next].work is not none { continue }
+      spare = layers[next].soil - (began[next].soil - 5)
+      if spare > most and can_fall(layers[next], layers[gully]) {
+        best = next
+        most = spare
+      }
+    }
+  }
+
+  source = try best
+  for _ in 0..most {
+    if layers[gully] == began[gully] or not can_fall(layers[source], layers[gully]) { break }
+    layers[source].soil -= 1
+    layers[gully].soil += 1
+  }
+
+  layers
+}
+
+// Whether the top unit of one spot would be lower on top of the other.
+fn can_fall(from: Layers, to: Layers) -> Bool {
+  from.bedrock + from.soil > to.bedrock + to.soil + 1
+}
+
+test "raking every square of a worn slope until it's refused agrees with raking by hand" {
+  set_time_limit(120s)
+  var game = Game(each(1..=3), is_wild: each(true, false)), jobs = 0
+  for _ in 0..7 { game.finish_month() }
+
+  var slope = copy game.slope
+  for square in grid.spots {
+    loop {
+      expected = rake_by_hand(slope, square)
+      var crew = Crew(1)
+      crew.work(edit slope, square, :rake) catch _ {
+        expect expected is none
+        break
+      }
+
+      expect expected == slope.ground.layers
+      jobs += 1
+    }
+  }
+
+  expect jobs >= 20 and slope.plots == game.slope.plots
 }

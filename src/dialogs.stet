@@ -86,6 +86,7 @@ const keys = """
   Everything wears out. Build it again to mend it, or press x to clear it.
 
   Arrows, hjkl  Move. 7, 9, 1 and 3 go diagonally, as on a number pad.
+  r             Rake spare soil into a gully from a higher neighbor.
   Space         Start or stop repeating the last job as you move.
   p             Start a line, and again to peg it, or Esc to cancel.
                 + and - set its steepest grade. x pulls a peg for free.
@@ -99,7 +100,6 @@ const keys = """
 
 fn show_help(app: App) {
   ui.text(story)
-  ui.label("")
   for (key, job) in controls.job_keys {
     :build(structure) = job else continue
     ui.styled_text([

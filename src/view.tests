@@ -196,6 +196,7 @@ test "the help fits on the screen, and holds up the month while it's open" {
   expect text.contains("Boots kill plants")
     and text.contains("With no work done, it asks first.")
     and text.contains("--wild")
+    and text.contains("r             Rake spare soil into a gully from a higher neighbor.")
     and text.contains("x pulls a peg for free.")
     and text.contains("Lay trail on the pegs")
     and text.contains("Press Enter")
