@@ -37,11 +37,12 @@ To fill a gully, press `r` on it. The soil comes from whichever higher neighbor 
 Each item ends with where its proof stops.
 
 - **No soil appears or vanishes.** What's on the map, plus what's counted as lost, is what there was at the start. Splitting that loss into months and seasons is only tested.
-- **Each unit of soil only moves downhill.** The ground only changes by moves that put soil lower down on a neighboring square, or off the bottom edge, and no altitude ever has more soil above it than it had. Water only runs to a lower neighbor or off that edge. The crew and the walkers move no soil. That a storm moves any, and how much, is only tested.
+- **Each unit of soil only moves downhill.** The ground only changes by moves that put soil lower down on a neighboring square, or off the bottom edge, and no altitude ever has more soil above it than it had. Water only runs to a lower neighbor or off that edge. Raking keeps to the same rule, and the crew's other jobs and the walkers move no soil. That a storm moves any, and how much, is only tested.
 - **Walkers please themselves.** On setting out, and again on turning around, a walker chooses an unbroken route that no other route beats by their own costs, and then keeps to it, without vanishing partway. A stride costs the sum of its distance, steepness and roughness, each by the walker's own weight. Between squares that are otherwise alike, going down never costs more than going up, and it costs less if they differ by a meter. How high and how rough each square seems to a walker is only tested, but for the rule on gullies below.
 - **Every walker is counted once.** Each month's tally has as many walkers as were forecast, as reaching the top or as turning back. Just those who stand at the viewpoint are counted as reaching it. Nobody is on the slope while the crew works or the rain falls. That the rest turn back just when their patience runs out is only tested.
 - **The view of likely routes says "giving up"** just when a climb takes more than that kind of walker's usual patience. Adding up the climb is only tested.
-- **The crew never works more hours than its month has,** which is two to four workdays. A job takes the time that's quoted for it and changes only its own square, and one that's refused changes nothing. The quotes themselves, and which jobs make no sense, are only tested.
+- **The crew never works more hours than its month has,** which is two to four workdays. A job takes the time that's quoted for it and, raking aside, changes only its own square, and one that's refused changes nothing. But for raking, the quotes themselves, and which jobs make no sense, are only tested.
+- **A raked gully gains just what its neighbor loses,** and no other square, plant, structure or peg changes. Raking never makes a new gully, or fills one above where it began. Of the neighbors that are at least 2 cm higher, the one with the most to spare gives, or the first in reading order if they tie. It gives the least of what it can spare, what the gully has lost, and half the difference in their heights. That takes 1 hour, and is refused just when there's a pine or a boulder, no gully, no soil to be had or no hour left. The key, what the screen says, repeating and `u` are only tested.
 - **A line keeps to its limit and clear of obstacles, and no such line is shorter.** Among equally short ones it has the least sum of squared grades, and the search finds none only if none exists. That the screen shows that line, with its steepest grade and its hours, is only tested.
 - **Pegs are only a plan.** Pegging and pulling change nothing but the pegs. Each step of a month goes the same way with or without them, and leaves them as they were. A square has at most one, and only if it's unpaved and has no obstacle. That a line's new pegs are in its order, and that `u` restores them, is only tested.
 - **`g` leaves just the slope and hours that `t` would** on the first pegs, and the other pegs stay in order. It stops only when there's no peg left or no time for the next, and if it's refused it changes nothing. That the keys call for those jobs is only tested.
@@ -60,6 +61,7 @@ The proofs are about calls that return. That the search finds a route, that the 
 - The same seed and the same jobs give the same game, however much is watched, skipped or undone, and however often you're asked and go back. Generated keys are compared with a replay that has no interface.
 - Short of Ctrl-C, no key ends a game that has begun, or gives up a whole month's workdays, until you've been asked and have agreed. After generated keys and resizes, every key that the screen listens for is tried.
 - Generated lines, jobs, `g`s and `u`s are compared with a crew that keeps its pegs on paper and builds square by square.
+- Raking every square of six worn slopes, until it's refused, is compared with raking a unit at a time.
 - No pine or boulder hinders the old trail, and a wild slope differs only in that trail, on generated slopes.
 - Crowds grow with the seasons, and the goals are judged rightly. That they can be met is tested on two slopes.
 - The screen and the keys. Over two seasons on one slope, the tallies in the sidebar, the news, the season's report and the farewell are compared with ones that are counted afresh. The maps are checked by their marks, and the report's by their colors too. With 256 colors, whole screens on four slopes are searched for hidden marks. Other colors are hardly tested.

@@ -33,6 +33,38 @@ const gully_cm_per_hour = 15
 // Raking can take a spot down to this many centimeters below where it began.
 const deepest_scrape = 5
 
+spec fn can_spare(slope: Slope, spot: Spot) -> Int {
+  kept = max(slope.ground.original[spot].soil - 5, 0)
+  is_open = slope.plots[spot].obstacle is none and slope.plots[spot].work is none
+  if is_open { max(slope.ground.layers[spot].soil - kept, 0) } else { 0 }
+}
+
+spec fn can_give(slope: Slope, from: Spot, gully: Spot) -> Bool {
+  grid.are_neighbors(gully, from)
+    and can_spare(slope, from) >= 1
+    and slope.ground.height(from) - 1 >= slope.ground.height(gully) + 1
+}
+
+spec fn is_first_to_give(slope: Slope, source: Spot, gully: Spot) -> Bool {
+  can_give(slope, source, gully) and every other: Spot {
+    if can_give(slope, other, gully) {
+      can_spare(slope, other) < can_spare(slope, source)
+        or (can_spare(slope, other) == can_spare(slope, source) and other >= source)
+    }
+  }
+}
+
+// Says that the gully has gained just what `source` has lost, and nothing else has changed.
+spec fn has_raked(before: Slope, after: Slope, source: Spot, gully: Spot) -> Bool {
+  until_level = (before.ground.height(source) - before.ground.height(gully)) / 2
+  units = min(min(can_spare(before, source), -before.ground.gain(gully)), until_level)
+  after == Slope { ..before, ground: after.ground } and every spot: Spot {
+    change = if spot == gully { units } else if spot == source { -units } else { 0 }
+    after.ground.soil(spot) == before.ground.soil(spot) + change
+      and after.ground.height(spot) == before.ground.height(spot) + change
+  }
+}
+
 fn spare_soil(slope: Slope, spot: Spot) -> Size {
   plot = slope.plots[spot]
   if plot.obstacle is not none or plot.work is not none { return 0 }
@@ -42,6 +74,12 @@ fn spare_soil(slope: Slope, spot: Spot) -> Size {
 // The neighbor with the most soil to spare. Soil only moves downhill, even when it's raked, so this
 // passes over any that would be lower than the gully after giving it one unit.
 fn rake_source(slope: Slope, gully: Spot) -> Spot? {
+  claim if result is some(source) {
+    is_first_to_give(slope, source, gully)
+  } else {
+    every other: Spot { not can_give(slope, other, gully) }
+  }
+
   grid.neighbors(gully)
     .filter(next => slope.ground.height(next) - slope.ground.height(gully) >= 2)
     .filter(next => spare_soil(slope, next) > 0)
@@ -112,6 +150,32 @@ pub fn Crew.work(edit self, edit slope: Slope, spot: Spot, job: Job) {
       :rake => slope.ground.soil(spot) > (old slope).ground.soil(spot)
     }
   }
+
+  // A gully can be raked just when there's soil to be had and an hour left, which it takes.
+  claim if job is :rake {
+    succeeds
+      == ((old slope).plots[spot].obstacle is none
+        and (old slope).ground.gain(spot) <= -8
+        and rake_source(old slope, spot) is not none
+        and (old self).hours_left() >= 1)
+  }
+
+  claim if job is :rake and succeeds {
+    @hours_worked == old @hours_worked + 1
+      and rake_source(old slope, spot) is some(source)
+      and has_raked(old slope, slope, source, spot)
+  }
+
+  // No job makes a new gully, fills a spot above where it began or moves soil uphill.
+  claim every other: Spot {
+    if slope.wear(other) is :gully { (old slope).wear(other) is :gully }
+  }
+
+  claim every other: Spot {
+    slope.ground.gain(other) <= max((old slope).ground.gain(other), 0)
+  }
+
+  claim slope.ground.has_only_sunk_since((old slope).ground)
 
   // Only raking moves soil, and no job touches another plot or lengthens the month.
   claim job is :rake or slope.ground == (old slope).ground, @workdays == old @workdays

@@ -120,6 +120,10 @@ pub fn Game.work(edit self, spot: Spot, job: Job) {
       or @crew.hours_worked == (old @crew).hours_worked + hours_for(old @slope, spot, job)
   }
 
+  // Soil only moves downhill, and raking leaves the pegs.
+  claim @slope.ground.has_only_sunk_since((old @slope).ground)
+  claim if job is :rake { @pegs == old @pegs }
+
   // Pulling a peg is free, and leaves whatever is built there.
   claim if (old self).pulls_peg(spot, job) { succeeds and self == Game { ..old self, pegs: @pegs } }
 
