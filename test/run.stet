@@ -41,7 +41,14 @@ fn main() {
   wait_for(terminal, edit screen, "24 hours would be lost")
   terminal.add("n{"\ryf".repeat(6)}".bytes)
   wait_for(terminal, edit screen, "Season 1 is over")
-  terminal.add("\rqy".bytes)
+  terminal.add("\rhh{"k".repeat(13)}r".bytes)
+  wait_for(terminal, edit screen, "Raked in 5 units of soil.")
+
+  // Raking is repeated over the whole map, which has more gullies than the month has hours.
+  sweep = "{"l".repeat(27)}j{"h".repeat(27)}j".repeat(10)
+  terminal.add("{"kh".repeat(11)} {sweep}".bytes)
+  wait_for(terminal, edit screen, " 0 h left")
+  terminal.add("qy".bytes)
   wait_for(terminal, edit screen, "No crew: ")
 
   // Read to the end, since it can't end while the terminal's buffer is full.
