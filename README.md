@@ -34,27 +34,36 @@ To cut a new trail, press `p` and move. The line (`◆◆`) is the shortest way 
 To fill a gully, press `r` on it. The soil comes from whichever higher neighbor has the most to spare, so a heap of silt goes first. A square can spare its soil down to 5 cm below where it began, unless it has a pine, a boulder or something built. Soil only moves downhill, so a heap below the gully is no use.
 
 ## What's proved
-Each item ends with where its proof stops.
+The proofs cover the game's rules. For all of them, it's only tested that the keys ask for the right job, that Space repeats it and `u` takes it back, and that the screen shows the right words, figures and colors.
 
 - **No soil appears or vanishes.** What's on the map, plus what's counted as lost, is what there was at the start. Splitting that loss into months and seasons is only tested.
-- **Each unit of soil only moves downhill.** The ground only changes by moves that put soil lower down on a neighboring square, or off the bottom edge, and no altitude ever has more soil above it than it had. Water only runs to a lower neighbor or off that edge. Raking keeps to the same rule, and the crew's other jobs and the walkers move no soil. That a storm moves any, and how much, is only tested.
-- **Walkers please themselves.** On setting out, and again on turning around, a walker chooses an unbroken route that no other route beats by their own costs, and then keeps to it, without vanishing partway. A stride costs the sum of its distance, steepness and roughness, each by the walker's own weight. Between squares that are otherwise alike, going down never costs more than going up, and it costs less if they differ by a meter. How high and how rough each square seems to a walker is only tested, but for the rule on gullies below.
-- **Every walker is counted once.** Each month's tally has as many walkers as were forecast, as reaching the top or as turning back. Just those who stand at the viewpoint are counted as reaching it. Nobody is on the slope while the crew works or the rain falls. That the rest turn back just when their patience runs out is only tested.
-- **The view of likely routes says "giving up"** just when a climb takes more than that kind of walker's usual patience. Adding up the climb is only tested.
-- **The crew never works more hours than its month has,** which is two to four workdays. A job takes the time that's quoted for it and, raking aside, changes only its own square, and one that's refused changes nothing. But for raking, the quotes themselves, and which jobs make no sense, are only tested.
-- **A raked gully gains just what its neighbor loses,** and no other square, plant, structure or peg changes. Raking never makes a new gully, or fills one above where it began. Of the neighbors that are at least 2 cm higher, the one with the most to spare gives, or the first in reading order if they tie. It gives the least of what it can spare, what the gully has lost, and half the difference in their heights. That takes 1 hour, and is refused just when there's a pine or a boulder, no gully, no soil to be had or no hour left. The key, what the screen says, repeating and `u` are only tested.
-- **A line keeps to its limit and clear of obstacles, and no such line is shorter.** Among equally short ones it has the least sum of squared grades, and the search finds none only if none exists. That the screen shows that line, with its steepest grade and its hours, is only tested.
-- **Pegs are only a plan.** Pegging and pulling change nothing but the pegs. Each step of a month goes the same way with or without them, and leaves them as they were. A square has at most one, and only if it's unpaved and has no obstacle. That a line's new pegs are in its order, and that `u` restores them, is only tested.
-- **`g` leaves just the slope and hours that `t` would** on the first pegs, and the other pegs stay in order. It stops only when there's no peg left or no time for the next, and if it's refused it changes nothing. That the keys call for those jobs is only tested.
+- **Soil only moves downhill,** to a neighboring square or off the bottom edge, and so does water. Raking keeps to that rule, and the crew's other jobs and the walkers move no soil. That a storm moves any, and how much, is only tested.
+- **Walkers please themselves.** On setting out, and again on turning around, a walker chooses the route that's cheapest just then by their own costs for distance, steepness and roughness. They keep to it until they arrive or turn back. Between squares that are otherwise alike, going down never costs more than going up, and it costs less on a drop of a meter or more. How high and how rough each square seems to a walker is only tested, except for the rule on gullies below.
+- **Every walker is counted once.** Each month, those who reach the top and those who turn back add up to the number that was forecast. Just those who stand at the viewpoint count as reaching the top. Nobody is on the slope while the crew works or the rain falls. That walkers turn back just when their patience runs out is only tested, and so are a season's totals.
+- **A climb is rated "giving up"** just when it takes more than that kind of walker's usual patience. Picking the climb for the view of likely routes, and adding up its effort, are only tested.
+- **The crew never works more hours than its month has,** which is two to four workdays. A job takes the hours that are quoted for it, and one that's refused changes nothing. No job but raking changes another square. The hours for raking and for new trail are proved. The other jobs' hours, and when those jobs are refused, are only tested.
+- **A raked gully gains just what its neighbor loses,** and no other square, plant, structure or peg changes.
+  - Raking never makes a new gully, or fills one above where it began.
+  - The soil comes from a neighbor that's at least 2 cm higher: the one with the most to spare, or the first in reading order if they tie.
+  - The amount is the least of what that neighbor can spare, what the gully has lost, and half the difference in their heights.
+  - It takes 1 hour. It's refused just when the square has a pine or a boulder or isn't a gully, or when there's no soil to be had or no hour left.
+- **A line keeps to its limit and clear of pines and boulders, and no such line is shorter.** Of equally short ones it's the gentlest, by the sum of its squared grades. If none is found, none exists. The steepest grade and the hours that are given for a line are only tested.
+- **Pegs are only a plan.** Pegging and pulling change nothing but the pegs. A month goes the same way with or without them, and leaves them as they were. A square has at most one peg, and none if it has trail, steps, a drain, a pine or a boulder. That a line's new pegs are in its order is only tested.
+- **`g` leaves just the slope and hours that `t` would** on the first pegs, and the other pegs stay in order. It stops only when there's no peg left or no time for the next, and if it's refused it changes nothing.
 - **Boots kill plants, bare ground sheds water and gullies are rough.**
   - Each square that a walker steps on loses plants, if it has any.
-  - Ground with fewer plants never sheds less of the rain that falls on it, and bare ground sheds more than twice as much as a meadow. Where neither has a drain, it also sheds more in all when the same water runs onto both. Adding that up down the slope is only tested.
-  - A gully is rougher than the same square without one, unless a tread covers it. That this is enough to drive walkers onto fresh ground is only tested.
-- **With 256 colors, no mark has its background's color,** whichever two colors it was meant to have. Only a mark that would be hidden changes color for that. On the season's report, a worn square differs in color from an unworn one that shares its character. That the views, the legends, the help, the report and the farewell are drawn in those colors is only tested.
+  - Ground with fewer plants never sheds less of the rain that falls on it, and bare ground sheds more than twice as much as a meadow. It still sheds more when the same water runs onto both, if neither has a drain. That a storm's streams are added up from those amounts is only tested.
+  - A gully is rougher than the same square without one, unless it's under trail, steps or a drain. That this is enough to drive walkers onto fresh ground is only tested.
+- **With 256 colors, the color chosen for a mark is never its background's.** Only a mark that would be hidden changes color for that. On the season's report, where two squares share a character, a worn one differs in color from an unworn one, but two worn ones may match.
 
-The claims share some definitions with the code, and those are only tested: which squares touch and how far apart they are, which are on the bottom edge, what a diagonal stride has to push past, what counts as bare, a meadow, a gully or paved, and which of the 256 colors stands for a true one.
+The proofs take some definitions from the code, and those are only tested:
+- which squares touch, how far apart they are, and which are on the bottom edge
+- a square's height, a gully's depth, and what a walker's diagonal stride has to push past
+- what counts as bare, a meadow, a gully or paved
+- the hours in a workday, and how many are left
+- which of the 256 colors stands for a true one
 
-The proofs are about calls that return. That the search finds a route, that the search for a line ends, that a month ends and that nothing panics are only tested, and indexes and overflow are checked at run time wherever the compiler can't rule them out.
+It's only tested that nothing panics, and that every month, and every search for a route or a line, comes to an end. Indexes and overflow are checked as the game runs, wherever the compiler can't rule out a mistake.
 
 ## What's only tested
 - Shortcuts become gullies, and steps, drains and brush do their jobs. Plants grow back, structures decay and drains silt up.
