@@ -29,6 +29,20 @@ test "q asks in a terminal that's too small, and goes on asking once it has grow
   expect player.session.has_quit()
 }
 
+test "q does nothing at the question about quitting, at any size" {
+  var player = Player()
+  player.press("d")
+  expect asks_to_quit(player.press("qqq")) and not player.session.has_quit()
+
+  screen = player.press("n")
+  expect screen.contains("drain, 100% sound") and screen.contains("29 h left")
+
+  player.resize(small)
+  expect asks_to_quit(player.press("qqq")) and not player.session.has_quit()
+  player.press("y")
+  expect player.session.has_quit()
+}
+
 test "before a game has begun, q quits at once at any size" {
   var player = Player(3)
   player.resize(each(small, full))
