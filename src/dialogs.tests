@@ -213,10 +213,18 @@ test "on any screen, a game that has begun ends just when the player is asked an
   var player = after_steps(opening + steps)
   if player.app.game == Game(1) { return }
 
-  was_asked = asks_to_quit(player.press(""))
-  for_each_key(player, (key, next) => {
-    expect next.session.has_quit() == (was_asked and key is :char('y' | 'q'))
-  })
+  // Few steps end at the question by chance, so q goes on to close any dialog, and then to ask.
+  for typed in ["", "q", "q"] {
+    was_asked = asks_to_quit(player.press(typed))
+    for_each_key(player, (key, next) => {
+      expect next.session.has_quit() == (was_asked and key is :char('y'))
+      if was_asked {
+        expect next.app == App { ..player.app, is_asking_to_quit: key is not :char('n') | :escape }
+      }
+    })
+  }
+
+  expect asks_to_quit(player.press(""))
 }
 
 test "on any screen, a whole month is given up just when the player is asked and agrees" (
