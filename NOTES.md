@@ -11,7 +11,7 @@
 5. **The crew can't work more hours than the month has,** and a job that's refused costs nothing and changes nothing.
 6. **Shortcuts become channels.** Boots kill plants, bare ground sheds more water than green ground, and a gully drives walkers onto fresh ground.
 7. **The same seed and the same work give the same result,** whether a month is watched or skipped, and however often the player is asked and goes back.
-8. **Nothing is thrown away unasked.** Short of Ctrl-C, no key ends a game that has begun, or gives up a whole month's workdays, until the player has been asked and has agreed.
+8. **Nothing is thrown away unasked.** Short of Ctrl-C, only `y`, in answer to the question, ends a game that has begun. No key gives up a whole month's workdays until the player has been asked and has agreed.
 9. **With 256 colors, no mark is hidden by its own background,** whatever state its square is in. On the season's report, a worn square differs in color from an unworn one that shares its character, though two worn ones may match.
 10. **A line keeps to its limit and clear of obstacles, and no such line is shorter.** "No line" means that none exists.
 11. **Pegs are only a plan.** Walkers, rain and the tally are the same with or without them.
@@ -48,6 +48,6 @@
 - A season's goals are that nine walkers in ten reach the top, that at most a quarter as much soil is lost as with no crew (50 units are always allowed), and that at most half as many squares are gullies.
 - The month stands still while a dialog is open or the terminal is too small.
 - A game has begun once the trail has been opened, or while it has pegs or hours worked. Until then, `q` quits at once.
-- When asked about quitting, `y` or `q` quits, and `n` or Esc stays, with everything as it was, including any open dialog. The question stays open through a resize. In a terminal that's too small it reads "Quit? y/n. The game isn't saved.", wrapped, with as much shown as fits.
+- When asked about quitting, only `y` quits, and `n` or Esc stays, with everything as it was, including any open dialog. Other keys do nothing there, `q` included. The question stays open through a resize. In a terminal that's too small it reads "Quit? y/n. The game isn't saved.", wrapped, with as much shown as fits.
 - In any month with no hours worked, Enter asks before it opens the trail, and says how many hours would be lost. Pegs aren't work, and nor are jobs that were refused or undone. `y` opens the trail, and `n`, Esc or `q` goes back with nothing changed. Other keys do nothing there, Enter included.
 - With 256 colors, a mark that would match its background is drawn a shade lighter or darker. On the season's report, a worn square that would match its meadow takes the color that its wear has in the legend.

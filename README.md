@@ -25,7 +25,8 @@ It needs a terminal of at least 80 by 24, and looks best in true color. The game
 | Tab, `v` | See likely routes, where rain runs, footfalls or moved soil |
 | Enter | Open the trail for the month. With no work done it asks first: `y` opens it, and `n` goes back |
 | `f` | Skip to the end of the month |
-| `?`, `q` | Help, quit |
+| `?` | Help |
+| `q` | Quit. Once a game has begun it asks first: `y` quits, and `n` or Esc stays |
 
 To begin, press Tab twice, and put drains where the streams run along the trail. The views change as you build.
 
@@ -68,7 +69,7 @@ It's only tested that nothing panics, and that every month, and every search for
 ## What's only tested
 - Shortcuts become gullies, and steps, drains and brush do their jobs. Plants grow back, structures decay and drains silt up.
 - The same seed and the same jobs give the same game, however much is watched, skipped or undone, and however often you're asked and go back. Generated keys are compared with a replay that has no interface.
-- Short of Ctrl-C, no key ends a game that has begun, or gives up a whole month's workdays, until you've been asked and have agreed. After generated keys and resizes, every key that the screen listens for is tried.
+- Short of Ctrl-C, no key ends a game that has begun, or gives up a whole month's workdays, until you've been asked and have pressed `y`. After generated keys and resizes, every key that the screen listens for is tried.
 - Generated lines, jobs, `g`s and `u`s are compared with a crew that keeps its pegs on paper and builds square by square.
 - Raking every square of six worn slopes, until it's refused, is compared with raking a unit at a time.
 - No pine or boulder hinders the old trail, and a wild slope differs only in that trail, on generated slopes.

@@ -55,7 +55,8 @@ pub fn ask_to_quit_briefly(edit app: App) {
 }
 
 fn quit_or_stay(edit app: App) {
-  if ui.is_pressed(:char('y'), help: "quit") or ui.is_pressed(:char('q')) { ui.quit() }
+  // q isn't an answer, so that pressing it twice can't end the game.
+  if ui.is_pressed(:char('y'), help: "quit") { ui.quit() }
   if ui.is_pressed(:char('n'), help: "stay") or ui.is_pressed(:escape) {
     app.is_asking_to_quit = false
   }

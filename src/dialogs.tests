@@ -55,9 +55,9 @@ test "the question about quitting stays open as the terminal shrinks, and can be
   player.press("dq")
   expect player.resize(small).contains(short_question)
   player.resize(each(small, (1, 1), (0, 0)))
-  player.press("nq")
+  player.press("nqq")
   expect not player.session.has_quit()
-  player.press(each("y", "q"))
+  player.press("y")
   expect player.session.has_quit()
 }
 
