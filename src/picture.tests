@@ -71,7 +71,44 @@ test "with 256 colors, nothing that's drawn in a month or on quitting is hidden"
   while player.app.game.phase is not :raining(1) { player.app.advance() }
   expect_every_mark_to_show(edit player)
 
+  farewell = on_terminal(report.farewell(player.app))
+  expect farewell.text().contains("★") and hidden_marks(farewell) == ""
+}
+
+fn with_16_colors(seed: Int) -> Player {
+  var player = Player(seed)
+  player.app.palette = :ansi16
+  player
+}
+
+// What a terminal with 16 colors shows of the screen, once each color has been rounded.
+fn in_16_colors(take frame: tui.Frame) -> tui.Frame {
+  var display = tui.Display.new(tui.Modes { palette: :ansi16 })
+  on_terminal(display.draw(frame))
+}
+
+fn on_terminal(output: Str) -> tui.Frame {
   var terminal = tui.Pane.new(80, 24, 0)
-  _ = terminal.push(report.farewell(player.app).replace("\n", "\r\n"))
-  expect terminal.frame(0).text().contains("★") and hidden_marks(terminal.frame(0)) == ""
+  _ = terminal.push(output.replace("\n", "\r\n"))
+  terminal.frame(0)
+}
+
+// The styles of all the text that has this mark in it.
+fn styles_of(frame: tui.Frame, mark: Str) -> List<Style> {
+  var styles = List<Style>()
+  for line in frame.runs() {
+    for run in line.filter(each => each.text.contains(mark)) { styles.push_unique(run.style) }
+  }
+
+  styles
+}
+
+test "with 16 colors, the cursor, the trailhead, a line and boulders have the text's own color" {
+  var player = with_16_colors(1)
+  player.press("p" + "k".repeat(19))
+  var map = tui.Frame.new((grid.columns * 2, grid.rows + 1))
+  map.put_frame(0, 0, in_16_colors(player.frame()))
+  expect styles_of(map, "[]") == [Style { reverse: true }]
+  for mark in ["P◆", "◆◆", "▟▙"] { expect styles_of(map, mark) == [Style {}] }
+  expect styles_of(map, "\"") == [Style { color: :green }]
 }
