@@ -41,20 +41,19 @@ test "with 256 colors, bare ground and a faded trail can be seen after a season 
   }
 }
 
-fn expect_every_mark_to_show(edit player: Player) {
+fn for_each_view(edit player: Player, check: fn(tui.Frame)) {
   for _ in Lens.all {
     player.press("\t")
-    expect hidden_marks(player.frame()) == ""
+    check(player.frame())
   }
 }
 
-test "with 256 colors, nothing that's drawn in a month or on quitting is hidden" {
-  set_time_limit(120s)
-  var player = with_256_colors(each(0..4))
-  player.press("dkbks\rf".repeat(each(0, 3, 5)) + "?")
-  expect hidden_marks(player.frame()) == ""
+// After some months of work, passes on the help, each view of a month's phases, and the farewell.
+fn for_each_screen(edit player: Player, months: Size, check: fn(tui.Frame)) {
+  player.press("dkbks\rf".repeat(months) + "?")
+  check(player.frame())
   player.press("\r")
-  expect_every_mark_to_show(edit player)
+  for_each_view(edit player, check)
 
   slope = player.app.game.slope
   player.app.cursor = slope.trailhead
@@ -62,17 +61,24 @@ test "with 256 colors, nothing that's drawn in a month or on quitting is hidden"
   player.app.cursor = slope.viewpoint
   screen = player.press("ppj")
   expect screen.contains("┬") and screen.contains("◆")
-  expect_every_mark_to_show(edit player)
+  for_each_view(edit player, check)
 
   player.press("\x1b")
   player.press("\ry")
   while player.app.game.crowd.descending.is_empty() { player.app.advance() }
-  expect_every_mark_to_show(edit player)
+  for_each_view(edit player, check)
   while player.app.game.phase is not :raining(1) { player.app.advance() }
-  expect_every_mark_to_show(edit player)
+  for_each_view(edit player, check)
 
   farewell = on_terminal(report.farewell(player.app))
-  expect farewell.text().contains("★") and hidden_marks(farewell) == ""
+  expect farewell.text().contains("★")
+  check(farewell)
+}
+
+test "with 256 colors, nothing that's drawn in a month or on quitting is hidden" {
+  set_time_limit(120s)
+  var player = with_256_colors(each(0..4))
+  for_each_screen(edit player, each(0, 3, 5), frame => { expect hidden_marks(frame) == "" })
 }
 
 fn with_16_colors(seed: Int) -> Player {
@@ -111,4 +117,61 @@ test "with 16 colors, the cursor, the trailhead, a line and boulders have the te
   expect styles_of(map, "[]") == [Style { reverse: true }]
   for mark in ["P◆", "◆◆", "▟▙"] { expect styles_of(map, mark) == [Style {}] }
   expect styles_of(map, "\"") == [Style { color: :green }]
+}
+
+// White, light gray and black, by their names and by their numbers.
+fn is_white_or_black(color: tui.Color) -> Bool { color is :white | :black | :numbered(0 | 7 | 15) }
+
+fn expect_no_white_or_black(frame: tui.Frame) {
+  for line in in_16_colors(frame).runs() {
+    for run in line {
+      expect not is_white_or_black(run.style.color) and run.style.background is :usual
+    }
+  }
+}
+
+test "with 16 colors, nothing that's drawn in a month or on quitting is white or black" {
+  set_time_limit(120s)
+  var player = with_16_colors(each(0..4))
+  for_each_screen(edit player, each(0, 3, 5), frame => expect_no_white_or_black(frame))
+}
+
+test "with 16 colors, nothing is white or black while repeating, at a question or in the report" {
+  set_time_limit(120s)
+  var player = with_16_colors(1)
+  player.press(each("s h", "dq", "\r", "\ryf".repeat(6) + "hsk\rf"))
+  expect_no_white_or_black(player.frame())
+}
+
+// The color that a terminal with 16 colors is told to use for a style.
+fn rounded(style: Style) -> tui.Color {
+  output = tui.format_runs([tui.Run { text: "x", style }], :ansi16)
+  Style {}.after_codes(output.cut('m').0.trim_prefix("\x1b[")).color
+}
+
+fn expect_own_color_unless_white_or_black(red: Int, green: Int, blue: Int) {
+  own = rounded(Style { color: :rgb(u8(red), u8(green), u8(blue)) })
+  rgb = red * 0x10000 + green * 0x100 + blue
+  for (ink, paper) in [(rgb, 0), (0, rgb)] {
+    expect rounded(Tile { mark: "::", ink, paper }.style(:ansi16))
+      == if is_white_or_black(own) { :usual } else { own }
+  }
+}
+
+test "with 16 colors, any tile keeps its color, unless that's white or black" (color: [u8; 3]) {
+  expect_own_color_unless_white_or_black(Int(color[0]), Int(color[1]), Int(color[2]))
+}
+
+test "with 16 colors, so does every gray, however it's tinted" {
+  set_time_limit(120s)
+  (red, green, blue) = (each(0, 1), each(0, 1), each(0, 1))
+  for tint in 0..40 {
+    for gray in 0..256 - tint {
+      expect_own_color_unless_white_or_black(
+        gray + red * tint,
+        gray + green * tint,
+        gray + blue * tint,
+      )
+    }
+  }
 }
