@@ -18,6 +18,7 @@
 12. **`g` leaves just the slope and hours that pressing `t` on those squares would.**
 13. **A raked gully gains just what its neighbor loses,** and no other square changes.
 14. **Raking never makes a new gully,** or fills one above where it began.
+15. **With 16 colors, nothing is drawn in white, light gray or black.** What would be takes the terminal's own text color. Other colors stay, dark gray included.
 
 ## Other rules
 - A unit of soil is a layer 1 cm deep on one 3 m square. Soil leaves only by the bottom edge, and a gully stops at bedrock.

@@ -49,8 +49,18 @@ fn next_shade(levels: Levels, prefers_lighter: Bool) -> Levels {
   if darker == levels or (prefers_lighter and lighter != levels) { lighter } else { darker }
 }
 
+// Says whether tui rounds a color to white, light gray or black, when there are only 16. Any of
+// those could be the terminal's background. The grays in between round to dark gray.
+fn rounds_to_white_or_black(rgb: Rgb) -> Bool {
+  (red, green, blue) = channels(rgb)
+  strongest = max(red, max(green, blue))
+  is_gray = strongest - min(red, min(green, blue)) < 24
+  is_gray and (strongest < 64 or strongest >= 160)
+}
+
 pub fn color(rgb: Rgb, palette: ColorSupport) -> Color {
   if palette is :ansi256 { return cube_color(cube_levels(rgb)) }
+  if palette is :ansi16 and rounds_to_white_or_black(rgb) { return :usual }
 
   (red, green, blue) = channels(rgb)
   :rgb(u8(red), u8(green), u8(blue))
