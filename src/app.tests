@@ -1,7 +1,8 @@
-// Lines, pegs and raking, by the keys. Slope 1 climbs from (13, 19) to (13, 0).
+// Lines, pegs, raking and repeating, by the keys. Slope 1 climbs from (13, 19) to (13, 0).
 import ./controls
 import ./helpers { figures }
 import ./player { Player }
+import ./slope { Work }
 
 const escape = "\x1b"
 
@@ -368,6 +369,54 @@ test "Space repeats raking, and the view of moved soil follows at once" {
 
   screen = player.press("l")
   expect marked_with(screen, "--").is_empty() and screen.contains("22 h left")
+}
+
+fn work_at(player: Player, x: Int, y: Int) -> Work? {
+  player.app.game.slope.plots[grid.at(x, y)].work
+}
+
+test "repeated trail leaves steps alone and goes on mending, but t still replaces them" {
+  var player = Player()
+  screen = player.press("hslt h")
+  expect work_at(player, 12, 19) == Work { structure: :steps } and screen.contains("25 h left")
+  expect screen.contains("Repeating won't replace steps with trail.")
+
+  expect player.press("h").contains("24 h left")
+  expect work_at(player, 11, 19) == Work { structure: :trail }
+  expect player.press("lt").contains("23 h left")
+  expect work_at(player, 12, 19) == Work { structure: :trail }
+  expect player.press("u").contains("24 h left")
+  expect work_at(player, 12, 19) == Work { structure: :steps }
+
+  // Passing over the steps left nothing to take back, so this is the mending.
+  expect player.press("u").contains("25 h left") and player.app.cursor == grid.at(11, 19)
+}
+
+test "brush that was refused is still repeated, but not over trail" {
+  var player = Player()
+  screen = player.press("t bhhh7")
+  for (x, y) in [(12, 19), (11, 19), (10, 19), (9, 18)] {
+    expect work_at(player, x, y)?.structure == :trail
+  }
+
+  expect screen.contains("31 h left")
+    and screen.contains("Repeating won't replace trail with brush.")
+  expect player.press("k").contains("29 h left")
+  expect work_at(player, 9, 17) == Work { structure: :brush }
+}
+
+test "a repeated drain replaces trail, repeated steps leave a drain, and repeated x clears both" {
+  var player = Player()
+  expect player.press("d h").contains("26 h left")
+  expect work_at(player, 12, 19) == Work { structure: :drain }
+  expect player.press("s").contains("20 h left")
+  expect work_at(player, 12, 19) == Work { structure: :steps }
+
+  screen = player.press("l")
+  expect work_at(player, 13, 19) == Work { structure: :drain } and screen.contains("20 h left")
+  expect screen.contains("Repeating won't replace a drain with steps.")
+  expect player.press("xh").contains("18 h left")
+  expect work_at(player, 13, 19) is none and work_at(player, 12, 19) is none
 }
 
 // A crew that keeps its pegs on paper, so that its game never has any. It builds square by square.
