@@ -5,6 +5,7 @@ import ./game { Game }
 import ./grid { Spot }
 import ./lenses { Lens }
 import ./lines { Limit }
+import ./slope { Plot }
 
 pub type Dialog = help | season_report | confirm_no_work
 
@@ -42,7 +43,21 @@ pub fn App.new(seed: Int, is_wild: Bool = false) -> App {
   App { cursor: game.slope.trailhead, untended: game, game }
 }
 
+// Says that what was built is still there, or was plain trail and is now steps or a drain.
+spec fn has_kept_work(before: Plot, after: Plot) -> Bool {
+  before.work is none
+    or after.work?.structure == before.work?.structure
+    or (before.has(:trail) and (after.has(:steps) or after.has(:drain)))
+}
+
 pub fn App.move_cursor(edit self, right: Int, down: Int) {
+  // Unless it repeats clearing, a move never destroys steps, a drain or brush, or buries trail.
+  claim if not (old @is_repeating and old @job == :clear) {
+    every spot: Spot {
+      has_kept_work((old @game).slope.plots[spot], @game.slope.plots[spot])
+    }
+  }
+
   @cursor = grid.offset(@cursor, right, down) else return
   @notice = none
   if @is_repeating { @work(@job) }

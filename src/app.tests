@@ -419,6 +419,38 @@ test "a repeated drain replaces trail, repeated steps leave a drain, and repeate
   expect work_at(player, 13, 19) is none and work_at(player, 12, 19) is none
 }
 
+// The jobs that a move may repeat on a square, by the key that built what's there.
+const repeatable: List<(Text, Text)> = [
+  ("", "tsdbxr"),
+  ("t", "tsdxr"),
+  ("s", "sxr"),
+  ("d", "dxr"),
+  ("b", "bxr"),
+]
+
+test "a move does just what the job's key would, or else leaves the square alone and says why" {
+  set_time_limit(120s)
+  (built, allowed) = each(repeatable)
+  var start = Player()
+  start.go_to(1, 5)
+  start.press(built + each("", "pp"))
+  if each(true, false) { start.press("\ryf") }  // This wears it, so that it can be mended.
+  start.press("h")
+
+  for (key, job) in controls.job_keys {
+    var moved = copy start, pressed = copy start
+    (moved.app.job, pressed.app.job) = (job, job)
+    screen = moved.press(" l")
+    pressed.press(if allowed.contains("{key}") { "l{key} " } else { "l " })
+    if not allowed.contains("{key}") {
+      expect screen.contains("Repeating won't replace")
+      moved.app.notice = none
+    }
+
+    expect moved.app == pressed.app
+  }
+}
+
 // A crew that keeps its pegs on paper, so that its game never has any. It builds square by square.
 data Model { game: Game, pegs: List<Spot> = [] }
 
