@@ -19,6 +19,7 @@
 13. **A raked gully gains just what its neighbor loses,** and no other square changes.
 14. **Raking never makes a new gully,** or fills one above where it began.
 15. **With 16 colors, nothing is drawn in white, light gray or black.** What would be takes the terminal's own text color. Other colors stay, dark gray included.
+16. **Moving while a building job repeats never destroys steps, a drain or brush, or puts brush over trail.**
 
 ## Other rules
 - A unit of soil is a layer 1 cm deep on one 3 m square. Soil leaves only by the bottom edge, and a gully stops at bedrock.
@@ -32,7 +33,8 @@
 - No pine or boulder hinders the old trail, which leads from the trailhead to the viewpoint on every new slope.
 - On a wild slope, the old trail's squares have nothing built, and 100% plants of the shortest turf. All else is the same, and the slope with no crew is wild too. The map that's left on quitting says "Wild slope".
 - A workday is 8 hours, and a month has two to four. Unused hours are lost.
-- Mending takes half as long as building, rounded up. Trail, steps and drains take an hour more for each 15 cm of gully. Building replaces whatever was built there.
+- Mending takes half as long as building, rounded up. Trail, steps and drains take an hour more for each 15 cm of gully. A job's key replaces whatever was built there.
+- When a move leaves a structure alone, there's nothing to take back, and any peg stays. The screen names the two structures, even if the job would also have been refused for another reason.
 - Nothing can be built on a pine or a boulder, and brush can't be laid on the trailhead or the viewpoint.
 - A stride's grade is the ground's rise or fall today over its length (300 cm, or 424 on a diagonal), in whole percent, rounded down. A line never touches a pine or a boulder, or passes diagonally between two. Of equally short lines, it has the least sum of squared grades, and any further tie always goes the same way.
 - `p` is refused on a pine or a boulder, and then changes nothing. Otherwise it starts a line and stops any repeating. With no line to the cursor, only the start is marked, a second `p` is refused, and drawing goes on.

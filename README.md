@@ -30,6 +30,8 @@ It needs a terminal of at least 80 by 24, and looks best in true color. With onl
 
 To begin, press Tab twice, and put drains where the streams run along the trail. The views change as you build.
 
+To mend a whole trail, press `t` and Space, and move along it. A repeated job builds on empty squares and mends its own kind, and steps or a drain may replace plain trail. Any other structure is left alone, at no cost, and repeating goes on. A job's own key still replaces anything, even while you repeat, and a repeated `x` still clears anything.
+
 To cut a new trail, press `p` and move. The line (`◆◆`) is the shortest way that keeps clear of pines and boulders with no stride steeper than the limit, so it zigzags where it has to. Below the map are its squares, its steepest grade and the hours that it would take. Pegging it puts a peg (`┬`) on each square that has no trail, steps or drain. Pegs take no hours, and stay until you pave or pull them, so you can build a long line with `g` over several months.
 
 To fill a gully, press `r` on it. The soil comes from whichever higher neighbor has the most to spare, so a heap of silt goes first. A square can spare its soil down to 5 cm below where it began, unless it has a pine, a boulder or something built. Soil only moves downhill, so a heap below the gully is no use.
@@ -43,6 +45,7 @@ The proofs cover the game's rules. For all of them, it's only tested that the ke
 - **Every walker is counted once.** Each month, those who reach the top and those who turn back add up to the number that was forecast. Just those who stand at the viewpoint count as reaching the top. Nobody is on the slope while the crew works or the rain falls. That walkers turn back just when their patience runs out is only tested, and so are a season's totals.
 - **A climb is rated "giving up"** just when it takes more than that kind of walker's usual patience. Picking the climb for the view of likely routes, and adding up its effort, are only tested.
 - **The crew never works more hours than its month has,** which is two to four workdays. A job takes the hours that are quoted for it, and one that's refused changes nothing. No job but raking changes another square. The hours for raking and for new trail are proved. The other jobs' hours, and when those jobs are refused, are only tested.
+- **Moving while you repeat a building job never destroys steps, a drain or brush,** or replaces trail with anything but steps or a drain. That it still builds and mends elsewhere, and that a square that's left alone costs nothing, is only tested.
 - **A raked gully gains just what its neighbor loses,** and no other square, plant, structure or peg changes.
   - Raking never makes a new gully, or fills one above where it began.
   - The soil comes from a neighbor that's at least 2 cm higher: the one with the most to spare, or the first in reading order if they tie.

@@ -5,13 +5,14 @@ import ./game { Game }
 import ./grid { Spot }
 import ./lenses { Lens }
 import ./lines { Limit }
-import ./slope { Plot }
+import ./slope { Plot, Structure }
 
 pub type Dialog = help | season_report | confirm_no_work
 
 // The answer to the last key, which is shown in place of the news.
 pub type Notice =
   | refused(Refusal)
+  | left_alone(built: Structure, wanted: Structure)
   | blocked_start
   | no_line(Limit)
   | built(squares: Size, pegs_left: Size)
@@ -60,7 +61,26 @@ pub fn App.move_cursor(edit self, right: Int, down: Int) {
 
   @cursor = grid.offset(@cursor, right, down) else return
   @notice = none
-  if @is_repeating { @work(@job) }
+  if @is_repeating { @repeat_job() }
+}
+
+// A repeated job may mend its own kind or improve plain trail, but it replaces nothing else.
+table may_repeat_over(built: Structure, wanted: Structure) -> Bool {
+  :trail | :trail or :steps or :drain => true
+  :steps | :steps                     => true
+  :drain | :drain                     => true
+  :brush | :brush                     => true
+  _      | _                          => false
+}
+
+fn App.repeat_job(edit self) {
+  if @job is :build(wanted)
+      and @game.slope.plots[@cursor].work is some(built)
+      and not may_repeat_over(built.structure, wanted) {
+    @notice = :left_alone(built.structure, wanted)
+  } else {
+    @work(@job)
+  }
 }
 
 pub fn App.work(edit self, job: Job) {

@@ -5,11 +5,12 @@ import ./crew { Refusal }
 import ./game { Game, Tally }
 import ./grid { Spot }
 import ./lines { Limit }
-import ./slope { Slope }
+import ./slope { Slope, Structure }
 
 pub fn notice(answer: Notice) -> Text {
   match answer {
     :refused(reason) => refusal(reason)
+    :left_alone(built, wanted) => "Repeating won't replace {noun(built)} with {noun(wanted)}."
     :blocked_start => "A line can't start on a pine or a boulder."
     :no_line(limit) => "No line at {limit}%, so there's nothing to peg."
     :built(squares, pegs_left) => {
@@ -18,6 +19,10 @@ pub fn notice(answer: Notice) -> Text {
     }
     :raked(units) => "Raked in {units.with_noun("unit", "units")} of soil."
   }
+}
+
+fn noun(structure: Structure) -> Str {
+  if structure is :drain { "a drain" } else { structure.name }
 }
 
 fn refusal(reason: Refusal) -> Text {
