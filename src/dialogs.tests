@@ -134,6 +134,23 @@ test "Enter too many times at the season's report doesn't give up April" {
   expect player.app.game.phase is :working and player.app.game.crowd.has_left()
 }
 
+test "Enter leaves the season's report open, Esc or q closes it, and Enter still closes the help" {
+  set_time_limit(120s)
+  var player = Player()
+  player.press("\ryf".repeat(6))
+  var screen = player.press("d\rf" + "\r".repeat(5))
+  expect screen.contains("Season 1 is over") and screen.contains("Press Esc to go on.")
+  for row in ["Reached top 175", "Turned back 23", "Soil lost 386", "Gullies 37"] {
+    expect screen.words().list().join(" ").contains("{row} {row} ")
+  }
+
+  screen = player.press(each("\x1b", "q"))
+  expect screen.contains("April, season 2") and screen.contains("32 h left")
+  expect not screen.contains("is over") and not asks_to_quit(screen)
+  expect player.press("?").contains("Press Enter to go on.")
+  expect player.press(each("\r", "\x1b", "q")) == screen
+}
+
 test "the question is asked in every month, and names that month's hours" {
   set_time_limit(120s)
   var player = Player()
