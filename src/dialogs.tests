@@ -193,12 +193,16 @@ table Step | keys: Str | size: (Int, Int)? {
 
 type Steps = List<Step> where it.size <= 20
 
+fn Player.take_step(edit self, step: Step) {
+  if step.size is some(size) { @resize(size) } else { @press(step.keys) }
+}
+
 // Takes the steps, and stops short of one that would quit.
 fn after_steps(steps: [Step]) -> Player {
   var player = Player()
   for step in steps {
     var next = copy player
-    if step.size is some(size) { next.resize(size) } else { next.press(step.keys) }
+    next.take_step(step)
     if next.session.has_quit() { break }
     player = next
   }
@@ -258,4 +262,22 @@ test "on any screen, a whole month is given up just when the player is asked and
     is_given_up = next.app.game.phase is not :working or next.app.game.date != game.date
     expect is_given_up == (was_asked and key is :char('y'))
   })
+}
+
+test "the season's report goes just when it's showing, and the player presses Esc or q" {
+  set_time_limit(120s)
+  var player = Player()
+  player.press("\ryf".repeat(7))
+
+  // The report is showing, then hidden by a small terminal and by the question, and then back.
+  steps: List<Step> = [:grow, :narrow, :quit, :grow, :no]
+  for step in steps {
+    player.take_step(step)
+    player.watch(10s)
+    was_showing = player.press("").contains("Season 1 is over")
+    expect player.app.dialog == :season_report
+    for_each_key(player, (key, next) => {
+      expect (next.app.dialog != :season_report) == (was_showing and key is :escape | :char('q'))
+    })
+  }
 }
