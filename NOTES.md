@@ -49,6 +49,7 @@
 - The game goes on for as many seasons as the player likes, each judged by its three goals.
 - The game isn't saved, and the program touches no files.
 - A season's goals are that nine walkers in ten reach the top, that at most a quarter as much soil is lost as with no crew (50 units are always allowed), and that at most half as many squares are gullies.
+- Only Esc or `q` closes the season's report, which says "Press Esc to go on." Enter does nothing there. Enter, Esc or `q` closes the help.
 - The month stands still while a dialog is open or the terminal is too small.
 - A game has begun once the trail has been opened, or while it has pegs or hours worked. Until then, `q` quits at once.
 - When asked about quitting, only `y` quits, and `n` or Esc stays, with everything as it was, including any open dialog. Other keys do nothing there, `q` included. The question stays open through a resize. In a terminal that's too small it reads "Quit? y/n. The game isn't saved.", wrapped, with as much shown as fits.

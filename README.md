@@ -25,6 +25,7 @@ It needs a terminal of at least 80 by 24, and looks best in true color. With onl
 | Tab, `v` | See likely routes, where rain runs, footfalls or moved soil |
 | Enter | Open the trail for the month. With no work done it asks first: `y` opens it, and `n` goes back |
 | `f` | Skip to the end of the month |
+| Esc | Close the season's report, which Enter leaves open |
 | `?` | Help |
 | `q` | Quit. Once a game has begun it asks first: `y` quits, and `n` or Esc stays |
 

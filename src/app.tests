@@ -212,7 +212,7 @@ test "g skips what's been paved or pulled, and builds over brush" {
 test "g stops at a gully that it hasn't time for, though a later peg would fit" {
   set_time_limit(120s)
   var player = Player()
-  player.press("\ryf".repeat(7) + "\r")
+  player.press("\ryf".repeat(7) + escape)
   player.go_to(15, 8)
   player.press("p")
   expect player.go_to(13, 11).contains("5 squares, 23% at the steepest, 9 hours")
@@ -255,7 +255,7 @@ fn wild_may() -> Player {
 
 fn after_idle_season() -> Player {
   var player = Player()
-  player.press("\ryf".repeat(7) + "\r")
+  player.press("\ryf".repeat(7) + escape)
   player
 }
 

@@ -11,12 +11,15 @@ pub fn show(edit app: App, dialog: Dialog) {
   match dialog {
     :help => ui.dialog("help", "Switchbacks and Shortcuts", :fixed(76), () => {
       show_help(app)
-      offer_to_close(edit app)
+      offer_to_close(edit app, "Enter")
+      if ui.is_pressed(:enter) { app.dialog = none }
     })
     :season_report => {
       ui.dialog("report", "Season {app.game.date.season() - 1} is over", :fixed(62), () => {
         report.show_season(app)
-        offer_to_close(edit app)
+
+        // This opens by itself, so the Enter that opened the trail mustn't close it if it's held.
+        offer_to_close(edit app, "Esc")
       })
     }
     :confirm_no_work => ui.dialog("no work", "Open the trail with no work done?", () => {
@@ -62,11 +65,9 @@ fn quit_or_stay(edit app: App) {
   }
 }
 
-fn offer_to_close(edit app: App) {
-  ui.label("Press Enter to go on.", style: Style { dim: true }, align: :right)
-  if ui.is_pressed(:enter) or ui.is_pressed(:escape) or ui.is_pressed(:char('q')) {
-    app.dialog = none
-  }
+fn offer_to_close(edit app: App, suggested_key: Str) {
+  ui.label("Press {suggested_key} to go on.", style: Style { dim: true }, align: :right)
+  if ui.is_pressed(:escape) or ui.is_pressed(:char('q')) { app.dialog = none }
 }
 
 const story = """

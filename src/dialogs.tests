@@ -129,6 +129,7 @@ test "Enter too many times at the season's report doesn't give up April" {
   player.press("qn")
   expect player.resize(full) == season_report
 
+  player.press("\r\r\r\x1b")
   screen = player.press("\r\r\rn")
   expect screen.contains("April, season 2") and screen.contains("32 h left")
   expect player.app.game.phase is :working and player.app.game.crowd.has_left()

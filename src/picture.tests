@@ -31,7 +31,7 @@ fn hidden_marks(frame: tui.Frame) -> Text {
 test "with 256 colors, bare ground and a faded trail can be seen after a season with no work" {
   set_time_limit(120s)
   var player = with_256_colors(1)
-  player.press("\ryf".repeat(7) + "\r")
+  player.press("\ryf".repeat(7) + "\x1b")
   land = player.frame()
   expect seen_at(land, 14, 13) == "::" and seen_at(land, 17, 2) == "::"
   expect seen_at(land, 16, 13) == "░░"

@@ -137,7 +137,7 @@ test "the sidebar, the news, the season's report and the farewell show what happ
     expect shows(screen, "is lost: {verdict(ours.soil * 4 <= theirs.soil or ours.soil <= 50)}")
     expect shows(screen, "are gullied: {verdict(ours.gullies * 2 <= theirs.gullies)}")
 
-    player.press("\r")
+    player.press("\x1b")
     expect_totals(edit player)
   }
 }
@@ -242,7 +242,7 @@ test "the screen and the farewell have the crew's map" {
   var player = tended_season()
   player.app.palette = :no_color
   app = player.app
-  screen = player.press("\r")
+  screen = player.press("\x1b")
   for y, row in Lens.land.map(app.game.slope).chunks(grid.columns).list() {
     line = row.map(tile => tile.mark).join("")
     expect farewell(app).lines()[y + 1].replace("\x1b[0m", "") == line

@@ -160,7 +160,7 @@ test "a crew that does nothing ends the season level with no crew" {
   expect player.app.game == player.app.untended
 
   // Keys don't reach the slope behind the report, and closing it doesn't open the trail.
-  expect not player.press("d\r").contains("is over")
+  expect not player.press("d\r\x1b").contains("is over")
   expect player.app.game == player.app.untended and player.app.game.phase is :working
 }
 

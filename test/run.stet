@@ -39,9 +39,9 @@ fn main() {
   wait_for(terminal, edit screen, "h↑")
   terminal.add("f\r\r\r".bytes)
   wait_for(terminal, edit screen, "24 hours would be lost")
-  terminal.add("n{"\ryf".repeat(6)}".bytes)
+  terminal.add("n{"\ryf".repeat(6)}\r\r\r".bytes)
   wait_for(terminal, edit screen, "Season 1 is over")
-  terminal.add("\rhh{"k".repeat(13)}r".bytes)
+  terminal.add("\x1bhh{"k".repeat(13)}r".bytes)
   wait_for(terminal, edit screen, "Raked in 5 units of soil.")
 
   // Raking is repeated over the whole map, which has more gullies than the month has hours.
