@@ -58,6 +58,28 @@ test "quitting from a small terminal asks first, and leaves the map and the tall
   expect Stdout.out.contains("Slope 3 in April, season 1") and Stdout.out.contains("Your crew: ")
 }
 
+test "however the game ends, the tallies leave out a month that isn't over" {
+  run_as_written()
+  Env.arguments = ["--wild", "1"]
+  Stdin.after(1s, "p{"k".repeat(19)}pg\rf")
+  is_may_open = each(false, true)
+  if is_may_open { Stdin.after(2s, "\ry") }
+  match each(0..3) {
+    0 => Stdin.after(4s, "qy")
+    1 => Stdin.after(4s, "\x03")
+    else => Signals.after(4s, :term)
+  }
+
+  _ = main()
+  tallies = """
+    Your crew: 12 reached the top, 0 turned back, 48 units of soil lost.
+    No crew:   7 reached the top, 5 turned back, 38 units of soil lost.
+    """
+
+  last_line = if is_may_open { "May isn't counted, since it wasn't over.\n" } else { "" }
+  expect Stdout.out.ends_with("\n{tallies}\n{last_line}")
+}
+
 test "a seed that isn't a number is refused" {
   Env.arguments = ["steep"]
   Terminal.attached = false

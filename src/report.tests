@@ -142,6 +142,25 @@ test "the sidebar, the news, the season's report and the farewell show what happ
   }
 }
 
+// The lines that are left on the terminal, below the map.
+fn below_the_map(app: App) -> List<Text> {
+  farewell(app).lines()[1 + grid.rows..].map(line => "{line}")
+}
+
+test "quitting as the rain starts counts that month on neither slope" {
+  var player = Player(is_wild: true)
+  player.press("p{"k".repeat(19)}pg\r")
+  while player.app.game.phase is :walking { player.app.advance() }
+  expect shows(player.press(""), "Soil lost 0 38")
+  player.press("qy")
+  expect player.session.has_quit()
+  expect below_the_map(player.app) == [
+    "Your crew: 0 reached the top, 0 turned back, 0 units of soil lost.",
+    "No crew:   0 reached the top, 0 turned back, 0 units of soil lost.",
+    "April isn't counted, since it wasn't over.",
+  ]
+}
+
 test "with no color, the report inks half a character for each worn square" {
   set_time_limit(120s)
   var player = Player()
