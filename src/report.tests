@@ -79,7 +79,27 @@ fn shows(screen: Str, words: Str) -> Bool {
   " {screen.words().list().join(" ")} ".contains(" {words} ")
 }
 
-fn expect_totals(edit player: Player) {
+// The lines that are left on the terminal, below the map.
+fn below_the_map(app: App) -> List<Text> {
+  farewell(app).lines()[1 + grid.rows..].map(line => "{line}")
+}
+
+// `month_start` is how things stood before the trail was opened this month.
+fn expect_whole_months(app: App, month_start: App) {
+  fresh = Game(app.game.seed, app.game.is_wild)
+  var expected: List<Text> = [
+    "Your crew: {figures_between(fresh, month_start.game).sentence()}",
+    "No crew:   {figures_between(fresh, month_start.untended).sentence()}",
+  ]
+
+  if app.game.phase is not :working {
+    expected.push("{month_start.game.date.month().title} isn't counted, since it wasn't over.")
+  }
+
+  expect below_the_map(app) == expected
+}
+
+fn expect_totals(edit player: Player, month_start: App) {
   screen = player.press("")
   ours = figures_between(Game(1), player.app.game)
   theirs = figures_between(Game(1), player.app.untended)
@@ -87,14 +107,13 @@ fn expect_totals(edit player: Player) {
     expect shows(screen, "{name} {count} {theirs.rows()[row].1}")
   }
 
-  expect farewell(player.app)
-    .ends_with("\nYour crew: {ours.sentence()}\nNo crew:   {theirs.sentence()}")
+  expect_whole_months(player.app, month_start)
 }
 
 // Plays a month, and looks at the screen in each of its phases.
 fn play_and_read_month(edit player: Player) {
   tend(edit player.app.game)
-  start = player.app.game
+  start = player.app
   opening = player.press("\r")
   while player.app.game.crowd.descending.size < 3 { player.app.advance() }
   crowd = player.app.game.crowd
@@ -103,14 +122,16 @@ fn play_and_read_month(edit player: Player) {
     "{crowd.climbing.size} on the way up, {crowd.descending.size} on the way down.",
   )
 
-  expect_totals(edit player)
+  expect_totals(edit player, start)
   while player.app.game.phase is not :raining(1) { player.app.advance() }
-  expect_totals(edit player)
+  expect_totals(edit player, start)
 
   screen = player.press("f")
-  month = figures_between(start, player.app.game)
+  month = figures_between(start.game, player.app.game)
   expect shows(opening, "{month.top + month.back} walkers,")
-  if start.date.month() is not :october { expect shows(screen, "Last month: {month.sentence()}") }
+  if start.game.date.month() is not :october {
+    expect shows(screen, "Last month: {month.sentence()}")
+  }
 }
 
 fn verdict(is_met: Bool) -> Str {
@@ -138,13 +159,8 @@ test "the sidebar, the news, the season's report and the farewell show what happ
     expect shows(screen, "are gullied: {verdict(ours.gullies * 2 <= theirs.gullies)}")
 
     player.press("\x1b")
-    expect_totals(edit player)
+    expect_totals(edit player, player.app)
   }
-}
-
-// The lines that are left on the terminal, below the map.
-fn below_the_map(app: App) -> List<Text> {
-  farewell(app).lines()[1 + grid.rows..].map(line => "{line}")
 }
 
 test "quitting as the rain starts counts that month on neither slope" {
@@ -159,6 +175,43 @@ test "quitting as the rain starts counts that month on neither slope" {
     "No crew:   0 reached the top, 0 turned back, 0 units of soil lost.",
     "April isn't counted, since it wasn't over.",
   ]
+}
+
+// Looks at the farewell after every stride and downpour. Returns whether the slope with no crew
+// was ever in the next month already.
+fn quit_throughout_month(edit app: App) -> ignorable Bool {
+  start = app
+  var was_ahead = false
+  app.open_trail()
+  while app.game.phase is not :working {
+    was_ahead = was_ahead or app.untended.date != app.game.date
+    expect_whole_months(app, start)
+    app.advance()
+  }
+
+  expect app.untended.date == app.game.date and app.untended.phase is :working
+  expect_whole_months(app, app)
+  was_ahead
+}
+
+test "whenever a game is left, both tallies count just the months that are over" (
+  seed: Int,
+  is_wild: Bool,
+  is_tended: [Bool; 2],
+) {
+  set_time_limit(120s)
+  var app = App.new(seed, is_wild)
+  for is_worked in is_tended {
+    if is_worked { tend(edit app.game) }
+    expect_whole_months(app, app)
+    quit_throughout_month(edit app)
+  }
+}
+
+test "a month that's over only on the slope with no crew isn't counted" {
+  var player = Player(is_wild: true)
+  player.press("p{"k".repeat(19)}pg")
+  expect quit_throughout_month(edit player.app)
 }
 
 test "with no color, the report inks half a character for each worn square" {
