@@ -20,6 +20,7 @@
 14. **Raking never makes a new gully,** or fills one above where it began.
 15. **With 16 colors, nothing is drawn in white, light gray or black.** What would be takes the terminal's own text color. Other colors stay, dark gray included.
 16. **Moving while a building job repeats never destroys steps, a drain or brush, or puts brush over trail.**
+17. **The two tallies that stay on the terminal always cover the same whole months,** however the game ends.
 
 ## Other rules
 - A unit of soil is a layer 1 cm deep on one 3 m square. Soil leaves only by the bottom edge, and a gully stops at bedrock.
@@ -47,6 +48,7 @@
 - Structures decay with time, boots and scouring, and drains silt up. One is flagged with `!` below 35%, and is gone at 0.
 - Each month has one storm, after its walkers have left. Nothing happens in winter. Crowds grow each season, until they've doubled in the sixth.
 - The game goes on for as many seasons as the player likes, each judged by its three goals.
+- If the game ends while the trail is open or the rain is falling, the last line on the terminal is, for example, "April isn't counted, since it wasn't over." The map above it, and the sidebar during play, show the month so far.
 - The game isn't saved, and the program touches no files.
 - A season's goals are that nine walkers in ten reach the top, that at most a quarter as much soil is lost as with no crew (50 units are always allowed), and that at most half as many squares are gullies.
 - Only Esc or `q` closes the season's report, which says "Press Esc to go on." Enter does nothing there. Enter, Esc or `q` closes the help.

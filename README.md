@@ -9,7 +9,7 @@ Your volunteer crew has a few workdays each month, from April to October. When y
     tmp/main 42         # slope 42, which always has the same walkers and weather
     tmp/main --wild     # a slope whose old trail has grown over, with or without a seed
 
-It needs a terminal of at least 80 by 24, and looks best in true color. With only 16 colors, pale ones may still be faint on a light background, and `NO_COLOR=1` helps. The game isn't saved, but the map and the tally stay on the terminal when you quit.
+It needs a terminal of at least 80 by 24, and looks best in true color. With only 16 colors, pale ones may still be faint on a light background, and `NO_COLOR=1` helps. The game isn't saved, but the map and the tally stay on the terminal when you quit. That tally counts only the months that are over, with your crew and without.
 
 | Key | What it does |
 |-|-|
@@ -78,5 +78,6 @@ It's only tested that nothing panics, and that every month, and every search for
 - Raking every square of six worn slopes, until it's refused, is compared with raking a unit at a time.
 - No pine or boulder hinders the old trail, and a wild slope differs only in that trail, on generated slopes.
 - Crowds grow with the seasons, and the goals are judged rightly. That they can be met is tested on two slopes.
+- The two tallies that stay on the terminal cover the same whole months. They're read after every stride and downpour of two months on generated slopes, and after `y`, Ctrl-C and SIGTERM on one.
 - With 16 colors, nothing is white, light gray or black. Whole screens on four slopes are read back from a terminal, and tiles are tried in generated colors and in every shade of gray.
 - The screen and the keys. Over two seasons on one slope, the tallies in the sidebar, the news, the season's report and the farewell are compared with ones that are counted afresh. The maps are checked by their marks, and the report's by their colors too. With 256 colors, whole screens on four slopes are searched for hidden marks. Other colors are hardly tested.

@@ -85,6 +85,13 @@ pub fn Game.tally(self) -> Tally {
   }
 }
 
+// The tally of all the months before this date.
+pub fn Game.tally_before(self, date: Date) -> Tally {
+  require date.index <= @date.index
+
+  @tallies[date.index]
+}
+
 // The tally of the last few months that have ended.
 pub fn Game.recent_tally(self, months: Size) -> Tally {
   require months <= @date.index

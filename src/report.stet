@@ -118,7 +118,12 @@ pub fn farewell(app: App) -> Text {
     lines.push(tui.format_runs(row.map(tile => tile.run(app.palette)), app.palette))
   }
 
-  lines.push("Your crew: {wording.tally(game.tally())}")
-  lines.push("No crew:   {wording.tally(app.untended.tally())}")
+  // Both go by the crew's date, since the untended slope may have finished this month already.
+  lines.push("Your crew: {wording.tally(game.tally_before(game.date))}")
+  lines.push("No crew:   {wording.tally(app.untended.tally_before(game.date))}")
+  if game.phase is not :working {
+    lines.push("{game.date.month().title} isn't counted, since it wasn't over.")
+  }
+
   lines.join("\n")
 }
