@@ -1,14 +1,11 @@
 # Notes
 
-## Open questions
-- **Should the crew be able to rake soil uphill?** The ticket for raking takes soil from any of the eight neighbors, even one below the gully. But SPEC.md says that soil moves only downhill (rule 2), and the ticket doesn't lift that, so the rule is kept. A neighbor that isn't at least 2 cm higher than the gully is passed over, and raking stops before the gully would become the higher of the two. Wherever the ticket's move is downhill, it's made just as written.
-
 ## Rules that must always hold
 1. **No soil appears or vanishes.** Each whole unit that leaves a spot lands on another, or is counted as lost off the map.
 2. **Soil only moves downhill,** even when it's raked.
 3. **Walkers please themselves.** Each takes the route that's cheapest by their own costs for distance, steepness and rough ground, whether or not it's a trail.
 4. **Every walker is counted once,** and as reaching the top only if they stood there.
-5. **The crew can't work more hours than the month has,** and a job that's refused costs nothing and changes nothing.
+5. **The crew can't work more hours than the month has,** and a job that's refused costs nothing and changes nothing on the slope.
 6. **Shortcuts become channels.** Boots kill plants, bare ground sheds more water than green ground, and a gully drives walkers onto fresh ground.
 7. **The same seed and the same work give the same result,** whether a month is watched or skipped, and however often the player is asked and goes back.
 8. **Nothing is thrown away unasked.** Short of Ctrl-C, only `y`, in answer to the question, ends a game that has begun. No key gives up a whole month's workdays until the player has been asked and has agreed.
@@ -26,7 +23,7 @@
 - A unit of soil is a layer 1 cm deep on one 3 m square. Soil leaves only by the bottom edge, and a gully stops at bedrock.
 - A gully is filled by silt from above, which brush catches, or by raking.
 - `r` takes 1 hour, and rakes soil into a gully, even one that's built on, from one of the eight squares around it. Plants, structures and pegs stay as they are.
-- A neighbor can spare its soil down to 5 cm below where it began, or none if it has a pine, a boulder or anything built. Of those that are high enough, the one with the most to spare gives, and a tie goes to the first in reading order. It gives the least of what it can spare, what the gully has lost, and half the difference in their heights, rounded down.
+- A neighbor can spare its soil down to 5 cm below where it began, or none if it has a pine, a boulder or anything built. Of those that are at least 2 cm higher than the gully, the one with the most to spare gives, and a tie goes to the first in reading order. It gives the least of what it can spare, what the gully has lost, and half the difference in their heights, rounded down.
 - `r` is refused, with the first reason that applies: a pine or a boulder, no gully, no soil to be had, or no hour left.
 - A square is a gully once it's 8 cm below where it began, even under a trail or new plants. Walkers mind it from that depth on, though a tread smooths it over for as long as the tread is sound.
 - A walker chooses the whole way up on setting out, and the whole way down on turning around. Steepness counts for less going down, so more corners are cut then.
@@ -35,6 +32,7 @@
 - On a wild slope, the old trail's squares have nothing built, and 100% plants of the shortest turf. All else is the same, and the slope with no crew is wild too. The map that's left on quitting says "Wild slope".
 - A workday is 8 hours, and a month has two to four. Unused hours are lost.
 - Mending takes half as long as building, rounded up. Trail, steps and drains take an hour more for each 15 cm of gully. A job's key replaces whatever was built there.
+- A job that's refused still becomes the one that Space repeats.
 - When a move leaves a structure alone, there's nothing to take back, and any peg stays. The screen names the two structures, even if the job would also have been refused for another reason.
 - Nothing can be built on a pine or a boulder, and brush can't be laid on the trailhead or the viewpoint.
 - A stride's grade is the ground's rise or fall today over its length (300 cm, or 424 on a diagonal), in whole percent, rounded down. A line never touches a pine or a boulder, or passes diagonally between two. Of equally short lines, it has the least sum of squared grades, and any further tie always goes the same way.
