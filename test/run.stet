@@ -48,8 +48,13 @@ fn main() {
   sweep = "{"l".repeat(27)}j{"h".repeat(27)}j".repeat(10)
   terminal.add("{"kh".repeat(11)} {sweep}".bytes)
   wait_for(terminal, edit screen, " 0 h left")
-  terminal.add("qy".bytes)
+
+  // So is brush, in the next month, and the sweep ends on the trail. Then that month is cut short.
+  terminal.add("\rf{"kh".repeat(27)}b {sweep}{"l".repeat(12)}".bytes)
+  wait_for(terminal, edit screen, "Repeating won't replace trail with brush.")
+  terminal.add("\rqy".bytes)
   wait_for(terminal, edit screen, "No crew: ")
+  wait_for(terminal, edit screen, "May isn't counted, since it wasn't over.")
 
   // Read to the end, since it can't end while the terminal's buffer is full.
   while tasks.limit_waits(10s, () => terminal.next()) is not none {}
