@@ -5,7 +5,7 @@
 2. **Soil only moves downhill,** even when it's raked.
 3. **Walkers please themselves.** Each takes the route that's cheapest by their own costs for distance, steepness and rough ground, whether or not it's a trail.
 4. **Every walker is counted once,** and as reaching the top only if they stood there.
-5. **The crew can't work more hours than the month has,** and a job that's refused costs nothing and changes nothing on the slope.
+5. **The crew can't work more hours than the month has,** and a job that's refused costs nothing and changes nothing, except that it becomes the job that Space repeats.
 6. **Shortcuts become channels.** Boots kill plants, bare ground sheds more water than green ground, and a gully drives walkers onto fresh ground.
 7. **The same seed and the same work give the same result,** whether a month is watched or skipped, and however often the player is asked and goes back.
 8. **Nothing is thrown away unasked.** Short of Ctrl-C, only `y`, in answer to the question, ends a game that has begun. No key gives up a whole month's workdays until the player has been asked and has agreed.
@@ -32,7 +32,6 @@
 - On a wild slope, the old trail's squares have nothing built, and 100% plants of the shortest turf. All else is the same, and the slope with no crew is wild too. The map that's left on quitting says "Wild slope".
 - A workday is 8 hours, and a month has two to four. Unused hours are lost.
 - Mending takes half as long as building, rounded up. Trail, steps and drains take an hour more for each 15 cm of gully. A job's key replaces whatever was built there.
-- A job that's refused still becomes the one that Space repeats.
 - When a move leaves a structure alone, there's nothing to take back, and any peg stays. The screen names the two structures, even if the job would also have been refused for another reason.
 - Nothing can be built on a pine or a boulder, and brush can't be laid on the trailhead or the viewpoint.
 - A stride's grade is the ground's rise or fall today over its length (300 cm, or 424 on a diagonal), in whole percent, rounded down. A line never touches a pine or a boulder, or passes diagonally between two. Of equally short lines, it has the least sum of squared grades, and any further tie always goes the same way.

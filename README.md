@@ -45,7 +45,7 @@ The proofs cover the game's rules. For all of them, it's only tested that the ke
 - **Walkers please themselves.** On setting out, and again on turning around, a walker chooses the route that's cheapest just then by their own costs for distance, steepness and roughness. They keep to it until they arrive or turn back. Between squares that are otherwise alike, going down never costs more than going up, and it costs less on a drop of a meter or more. How high and how rough each square seems to a walker is only tested, except for the rule on gullies below.
 - **Every walker is counted once.** Each month, those who reach the top and those who turn back add up to the number that was forecast. Just those who stand at the viewpoint count as reaching the top. Nobody is on the slope while the crew works or the rain falls. That walkers turn back just when their patience runs out is only tested, and so are a season's totals.
 - **A climb is rated "giving up"** just when it takes more than that kind of walker's usual patience. Picking the climb for the view of likely routes, and adding up its effort, are only tested.
-- **The crew never works more hours than its month has,** which is two to four workdays. A job takes the hours that are quoted for it, and one that's refused changes nothing. No job but raking changes another square. The hours for raking and for new trail are proved. The other jobs' hours, and when those jobs are refused, are only tested.
+- **The crew never works more hours than its month has,** which is two to four workdays. A job takes the hours that are quoted for it, and one that's refused changes nothing, though it becomes the job that Space repeats. No job but raking changes another square. The hours for raking and for new trail are proved. The other jobs' hours, and when those jobs are refused, are only tested.
 - **Moving while you repeat a building job never destroys steps, a drain or brush,** or replaces trail with anything but steps or a drain. That it still builds and mends elsewhere, and that a square that's left alone costs nothing, is only tested.
 - **A raked gully gains just what its neighbor loses,** and no other square, plant, structure or peg changes.
   - Raking never makes a new gully, or fills one above where it began.
