@@ -1,29 +1,11 @@
 // Lines, pegs, raking and repeating, by the keys. Slope 1 climbs from (13, 19) to (13, 0).
 import ./controls
 import ./helpers { figures }
-import ./player { Player }
+import ./player { Player, after_idle_season, escape, skip_month }
+import ./screens { mark_at, marked_with, shows }
 import ./slope { Work }
 
-const escape = "\x1b"
-
 fn squares(places: [(Int, Int)]) -> List<Spot> { places.map(((x, y)) => grid.at(x, y)) }
-
-fn mark_at(screen: Str, spot: Spot) -> Text {
-  marks = screen.lines()[grid.row(spot) + 1].pad_end(80).char_list()
-  "{marks[grid.column(spot) * 2]}{marks[grid.column(spot) * 2 + 1]}"
-}
-
-fn marked_with(screen: Str, sign: Str) -> List<Spot> {
-  grid.spots.filter(spot => mark_at(screen, spot).contains(sign))
-}
-
-// Pegs a line from the trailhead to the viewpoint, and leaves the cursor there.
-fn peg_to_the_top(edit player: Player) {
-  player.go_to(13, 19)
-  player.press("p")
-  player.go_to(13, 0)
-  player.press("p")
-}
 
 test "the screen gives the line at each limit, and Esc drops it but keeps the limit" {
   var player = Player(is_wild: true)
@@ -98,7 +80,7 @@ test "every view shows the line, and still shows the trailhead" {
 
 test "a pegged line begins the game, but isn't work, and changes no tally" {
   var player = Player(is_wild: true)
-  peg_to_the_top(edit player)
+  player.peg_to_the_top()
   pegs = player.app.game.pegs
   expect pegs.size == 25 and pegs[..4] == squares([(13, 19), (14, 19), (15, 18), (14, 17)])
   expect player.press("").contains("32 h left")
@@ -115,14 +97,14 @@ test "one u takes back a pegged line, even one that needed no pegs" {
   var player = Player()
   player.press("d")
   before = player.app.game
-  if each(true, false) { peg_to_the_top(edit player) } else { player.press("pp") }
+  if each(true, false) { player.peg_to_the_top() } else { player.press("pp") }
   player.press("u")
   expect player.app.game == before
 }
 
 test "pegs are marked on the land alone, beside a landmark, and named at the cursor" {
   var player = Player(is_wild: true)
-  peg_to_the_top(edit player)
+  player.peg_to_the_top()
   expect player.press("").contains("[] viewpoint · meadow, 100% plants · pegged · soil")
 
   screen = player.go_to(0, 0)
@@ -145,7 +127,7 @@ test "brush shows beside a peg, and so does its flag when it needs mending" {
 
 test "x pulls pegs for free, even as it repeats, and u puts each back in its place" {
   var player = Player(is_wild: true)
-  peg_to_the_top(edit player)
+  player.peg_to_the_top()
   pegged = player.app.game
   expect player.go_to(14, 19).contains("x ┬  pull 0 h")
   expect player.press("x 9").contains("32 h left")
@@ -159,8 +141,8 @@ test "x pulls pegs for free, even as it repeats, and u puts each back in its pla
 
 test "g builds as far as the month's hours go, and says what's left" {
   var player = Player(is_wild: true)
-  peg_to_the_top(edit player)
-  var screen = player.press("\ryf")
+  player.peg_to_the_top()
+  var screen = player.press(skip_month)
   expect screen.contains("g ┬  build 25 pegs") and screen.contains("g build  p peg")
   expect not screen.contains("…")
 
@@ -174,7 +156,7 @@ test "g builds as far as the month's hours go, and says what's left" {
 test "one u takes back a whole g, and a trail that's built gets walkers to the top" {
   set_time_limit(120s)
   var player = Player(is_wild: true)
-  peg_to_the_top(edit player)
+  player.peg_to_the_top()
   pegged = player.app.game
   screen = player.press("g")
   expect screen.contains("Laid 25 squares of trail, with 0 pegs left.")
@@ -183,11 +165,11 @@ test "one u takes back a whole g, and a trail that's built gets walkers to the t
   expect player.press("ug").contains("There are no pegs")
   expect player.app.game == Game(1, is_wild: true)
 
-  peg_to_the_top(edit player)
+  player.peg_to_the_top()
   player.press("g\rf")
   expect figures(player.app.game) == (12, 0, 48, 0)
     and figures(player.app.untended) == (7, 5, 38, 2)
-  player.press("\ryf".repeat(6))
+  player.press(skip_month.repeat(6))
   expect figures(player.app.game) == (182, 16, 431, 20)
   expect figures(player.app.untended) == (113, 85, 593, 28)
 }
@@ -211,8 +193,7 @@ test "g skips what's been paved or pulled, and builds over brush" {
 
 test "g stops at a gully that it hasn't time for, though a later peg would fit" {
   set_time_limit(120s)
-  var player = Player()
-  player.press("\ryf".repeat(7) + escape)
+  var player = after_idle_season()
   player.go_to(15, 8)
   player.press("p")
   expect player.go_to(13, 11).contains("5 squares, 23% at the steepest, 9 hours")
@@ -248,14 +229,8 @@ test "once the trail is open, g does nothing" {
 // May on a wild slope, after an April with no work, with the cursor on one of its two gullies.
 fn wild_may() -> Player {
   var player = Player(is_wild: true)
-  player.press("\ryf")
+  player.press(skip_month)
   player.go_to(15, 16)
-  player
-}
-
-fn after_idle_season() -> Player {
-  var player = Player()
-  player.press("\ryf".repeat(7) + escape)
   player
 }
 
@@ -265,10 +240,6 @@ fn soil_at(take player: Player, x: Int, y: Int) -> Text {
   player.press("").lines()[21].cut_text("soil ").1 else panic("no soil is described")
 }
 
-fn shows_gullies(screen: Str, tended: Int, untended: Int) -> Bool {
-  screen.words().list().join(" ").contains("Gullies {tended} {untended} ")
-}
-
 test "r rakes a heap into a gully, and u takes it back" {
   var player = wild_may()
   before = player.app.game
@@ -276,12 +247,12 @@ test "r rakes a heap into a gully, and u takes it back" {
 
   var screen = player.press("r")
   expect screen.contains("Raked in 11 units of soil.") and screen.contains("23 h left")
-  expect screen.contains(" 7% plants · soil 49 cm (+0)") and shows_gullies(screen, 1, 2)
+  expect screen.contains(" 7% plants · soil 49 cm (+0)") and shows(screen, "Gullies 1 2")
   expect player.press("r").contains("That isn't a gully.")
   expect player.go_to(16, 15).contains("42% plants · soil 50 cm (+3)")
 
   screen = player.press("u")
-  expect player.app.game == before and screen.contains("24 h left") and shows_gullies(screen, 2, 2)
+  expect player.app.game == before and screen.contains("24 h left") and shows(screen, "Gullies 2 2")
   expect player.press("\r").contains("Open the trail with no work done?")
 }
 
@@ -291,7 +262,7 @@ test "raking is work, and changes how the month goes" {
   player.go_to(14, 19)
   screen = player.press("r")
   expect screen.contains("Raked in 8 units") and soil_at(player, 15, 18) == "56 cm (-1)"
-  expect screen.contains("22 h left") and shows_gullies(screen, 0, 2)
+  expect screen.contains("22 h left") and shows(screen, "Gullies 0 2")
 
   player.press("\rf")
   expect figures(player.app.game) == (21, 12, 114, 9)
@@ -334,7 +305,7 @@ test "a gully under a trail is raked from each neighbor in turn, and is then qui
   }
 
   expect screen.contains("trail, 8% sound · soil 36 cm (-11)") and screen.contains("trail 1 h")
-  expect screen.contains("29 h left") and shows_gullies(screen, 37, 37)
+  expect screen.contains("29 h left") and shows(screen, "Gullies 37 37")
 }
 
 test "r is refused with no soil to be had, where there's no gully, and on a pine" {
@@ -434,7 +405,7 @@ test "a move does just what the job's key would, or else leaves the square alone
   var start = Player()
   start.go_to(1, 5)
   start.press(built + each("", "pp"))
-  if each(true, false) { start.press("\ryf") }  // This wears it, so that it can be mended.
+  if each(true, false) { start.press(skip_month) }  // This wears it, so that it can be mended.
   start.press("h")
 
   for (key, job) in controls.job_keys {
@@ -523,7 +494,7 @@ test "pegs, g and u agree with a crew that keeps its pegs on paper and presses t
         false
       }
       :end_month => {
-        player.press("\ryf{escape}")
+        player.press(skip_month + escape)
         model.game.finish_month()
         past.clear()
         false

@@ -1,5 +1,6 @@
 import ./game { Game, Tally }
-import ./player { Player }
+import ./player { Player, escape, skip_month, skip_season }
+import ./screens { shows }
 
 const full = (80, 24)
 const small = (60, 20)
@@ -81,7 +82,7 @@ test "a small terminal shows as much of the question as it has room for" {
 test "after staying, everything is as it was, with whatever was open" {
   set_time_limit(120s)
   var player = Player()
-  screen = player.press(each("d ", "db", "dp-l", "d?", "d\r", "\ryf\r", "\ryf".repeat(7)))
+  screen = player.press(each("d ", "db", "dp-l", "d?", "d\r", "\ryf\r", skip_season))
   before = player.app
   player.resize(small)
   player.press("qd\r?f")
@@ -89,7 +90,7 @@ test "after staying, everything is as it was, with whatever was open" {
   player.watch(10s)
   expect asks_to_quit(player.press("d\r?f"))
 
-  player.press(each("n", "\x1b"))
+  player.press(each("n", escape))
   expect player.resize(full) == screen and player.app == before
 }
 
@@ -104,7 +105,7 @@ test "Enter asks before it opens the trail with no work done, however long it's 
   expect screen.contains("April, season 1") and screen.contains("32 h left")
   expect not screen.contains(trail_question) and player.app.game == Game(1)
 
-  expect player.press("\ryf").contains("May, season 1")
+  expect player.press(skip_month).contains("May, season 1")
   expect player.app.game.tally() == Tally { reached_top: 11, turned_back: 1, soil_lost: 17 }
   expect player.app.game.slope.gully_count() == 0
 }
@@ -112,7 +113,7 @@ test "Enter asks before it opens the trail with no work done, however long it's 
 test "a job that was refused or undone isn't work, but one hour is" {
   var player = Player()
   expect player.press("bdu\r").contains(trail_question)
-  player.press("\x1b")
+  player.press(escape)
   expect not player.press("x\r").contains(trail_question)
   expect player.app.game.crew.hours_worked == 1 and player.app.game.phase is :walking
 }
@@ -120,16 +121,16 @@ test "a job that was refused or undone isn't work, but one hour is" {
 test "Enter too many times at the season's report doesn't give up April" {
   set_time_limit(120s)
   var player = Player()
-  season_report = player.press("\ryf".repeat(7))
+  season_report = player.press(skip_season)
   for row in ["Reached top 175", "Turned back 23", "Soil lost 386", "Gullies 37"] {
-    expect season_report.words().list().join(" ").contains("{row} {row} ")
+    expect shows(season_report, "{row} {row}")
   }
 
   player.resize(small)
   player.press("qn")
   expect player.resize(full) == season_report
 
-  player.press("\r\r\r\x1b")
+  player.press("\r\r\r{escape}")
   screen = player.press("\r\r\rn")
   expect screen.contains("April, season 2") and screen.contains("32 h left")
   expect player.app.game.phase is :working and player.app.game.crowd.has_left()
@@ -138,18 +139,18 @@ test "Enter too many times at the season's report doesn't give up April" {
 test "Enter leaves the season's report open, Esc or q closes it, and Enter still closes the help" {
   set_time_limit(120s)
   var player = Player()
-  player.press("\ryf".repeat(6))
+  player.press(skip_month.repeat(6))
   var screen = player.press("d\rf" + "\r".repeat(5))
   expect screen.contains("Season 1 is over") and screen.contains("Press Esc to go on.")
   for row in ["Reached top 175", "Turned back 23", "Soil lost 386", "Gullies 37"] {
-    expect screen.words().list().join(" ").contains("{row} {row} ")
+    expect shows(screen, "{row} {row}")
   }
 
-  screen = player.press(each("\x1b", "q"))
+  screen = player.press(each(escape, "q"))
   expect screen.contains("April, season 2") and screen.contains("32 h left")
   expect not screen.contains("is over") and not asks_to_quit(screen)
   expect player.press("?").contains("Press Enter to go on.")
-  expect player.press(each("\r", "\x1b", "q")) == screen
+  expect player.press(each("\r", escape, "q")) == screen
 }
 
 test "the question is asked in every month, and names that month's hours" {
@@ -167,7 +168,7 @@ test "other keys do nothing at that question, and going back to work changes not
   before = player.app
   question = player.press("\r")
   expect player.press("\rtsdbxrupg+- hjkl7913\tvV?fY") == question
-  expect player.press(each("n", "\x1b", "q")) == screen
+  expect player.press(each("n", escape, "q")) == screen
   expect player.app == before and not player.session.has_quit()
 }
 
@@ -186,7 +187,7 @@ table Step | keys: Str | size: (Int, Int)? {
   quit     | "q"       | none
   yes      | "y"       | none
   no       | "n"       | none
-  escape   | "\x1b"    | none
+  cancel   | escape    | none
   narrow   | ""        | (79, 24)
   shorten  | ""        | (80, 23)
   grow     | ""        | full
@@ -268,7 +269,7 @@ test "on any screen, a whole month is given up just when the player is asked and
 test "the season's report goes just when it's showing, and the player presses Esc or q" {
   set_time_limit(120s)
   var player = Player()
-  player.press("\ryf".repeat(7))
+  player.press(skip_season)
 
   // The report is showing, then hidden by a small terminal and by the question, and then back.
   steps: List<Step> = [:grow, :narrow, :quit, :grow, :no]

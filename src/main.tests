@@ -2,6 +2,7 @@
 import sockets { FakeSignals }
 import system { FakeEnv, FakeLog, FakeStdin, FakeStdout }
 import unix { FakeTerminal }
+import ./player { skip_month }
 
 with Env = FakeEnv.new(),
   Log = FakeLog.new(),
@@ -40,7 +41,7 @@ test "it says so if there's no terminal" {
 test "the map and the tally are left on the terminal" {
   run_as_written()
   Env.arguments = ["42"]
-  Stdin.after(1s, "\ryf")
+  Stdin.after(1s, skip_month)
   Stdin.after(2s, "qy")
   expect main() == 0
   expect Stdout.out.contains("Slope 42 in May, season 1") and Stdout.out.contains("Your crew: ")

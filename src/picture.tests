@@ -1,12 +1,7 @@
 import ./lenses { Lens }
-import ./player { Player }
+import ./player { Player, after_idle_season, escape, skip_month }
+import ./screens { styles_of }
 import ./report
-
-fn with_256_colors(seed: Int) -> Player {
-  var player = Player(seed)
-  player.app.palette = :ansi256
-  player
-}
 
 fn is_hidden(style: Style) -> Bool {
   style.color == style.background and style.color is not :usual
@@ -30,8 +25,7 @@ fn hidden_marks(frame: tui.Frame) -> Text {
 
 test "with 256 colors, bare ground and a faded trail can be seen after a season with no work" {
   set_time_limit(120s)
-  var player = with_256_colors(1)
-  player.press("\ryf".repeat(7) + "\x1b")
+  var player = after_idle_season(:ansi256)
   land = player.frame()
   expect seen_at(land, 14, 13) == "::" and seen_at(land, 17, 2) == "::"
   expect seen_at(land, 16, 13) == "░░"
@@ -63,7 +57,7 @@ fn for_each_screen(edit player: Player, months: Size, check: fn(tui.Frame)) {
   expect screen.contains("┬") and screen.contains("◆")
   for_each_view(edit player, check)
 
-  player.press("\x1b")
+  player.press(escape)
   player.press("\ry")
   while player.app.game.crowd.descending.is_empty() { player.app.advance() }
   for_each_view(edit player, check)
@@ -77,14 +71,8 @@ fn for_each_screen(edit player: Player, months: Size, check: fn(tui.Frame)) {
 
 test "with 256 colors, nothing that's drawn in a month or on quitting is hidden" {
   set_time_limit(120s)
-  var player = with_256_colors(each(0..4))
+  var player = Player(each(0..4), palette: :ansi256)
   for_each_screen(edit player, each(0, 3, 5), frame => { expect hidden_marks(frame) == "" })
-}
-
-fn with_16_colors(seed: Int) -> Player {
-  var player = Player(seed)
-  player.app.palette = :ansi16
-  player
 }
 
 // What a terminal with 16 colors shows of the screen, once each color has been rounded.
@@ -99,18 +87,8 @@ fn on_terminal(output: Str) -> tui.Frame {
   terminal.frame(0)
 }
 
-// The styles of all the text that has this mark in it.
-fn styles_of(frame: tui.Frame, mark: Str) -> List<Style> {
-  var styles = List<Style>()
-  for line in frame.runs() {
-    for run in line.filter(each => each.text.contains(mark)) { styles.push_unique(run.style) }
-  }
-
-  styles
-}
-
 test "with 16 colors, the cursor, the trailhead, a line and boulders have the text's own color" {
-  var player = with_16_colors(1)
+  var player = Player(palette: :ansi16)
   player.press("p" + "k".repeat(19))
   var map = tui.Frame.new((grid.columns * 2, grid.rows + 1))
   map.put_frame(0, 0, in_16_colors(player.frame()))
@@ -132,14 +110,14 @@ fn expect_no_white_or_black(frame: tui.Frame) {
 
 test "with 16 colors, nothing that's drawn in a month or on quitting is white or black" {
   set_time_limit(120s)
-  var player = with_16_colors(each(0..4))
+  var player = Player(each(0..4), palette: :ansi16)
   for_each_screen(edit player, each(0, 3, 5), frame => expect_no_white_or_black(frame))
 }
 
 test "with 16 colors, nothing is white or black while repeating, at a question or in the report" {
   set_time_limit(120s)
-  var player = with_16_colors(1)
-  player.press(each("s h", "dq", "\r", "\ryf".repeat(6) + "hsk\rf"))
+  var player = Player(palette: :ansi16)
+  player.press(each("s h", "dq", "\r", skip_month.repeat(6) + "hsk\rf"))
   expect_no_white_or_black(player.frame())
 }
 

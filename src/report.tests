@@ -1,4 +1,5 @@
-import ./player { Player }
+import ./player { Player, escape, skip_season }
+import ./screens { shows }
 import ./routes { Survey }
 import ./slope { Structure }
 import ./storm
@@ -72,11 +73,6 @@ fn Figures.rows(self) -> List<(Text, Text)> {
 fn Figures.sentence(self) -> Text {
   units = if @soil == 1 { "unit" } else { "units" }
   "{@top} reached the top, {@back} turned back, {@soil.with_commas()} {units} of soil lost."
-}
-
-// Says whether the screen has these whole words in a row, however they're spaced.
-fn shows(screen: Str, words: Str) -> Bool {
-  " {screen.words().list().join(" ")} ".contains(" {words} ")
 }
 
 // The lines that are left on the terminal, below the map.
@@ -158,14 +154,15 @@ test "the sidebar, the news, the season's report and the farewell show what happ
     expect shows(screen, "is lost: {verdict(ours.soil * 4 <= theirs.soil or ours.soil <= 50)}")
     expect shows(screen, "are gullied: {verdict(ours.gullies * 2 <= theirs.gullies)}")
 
-    player.press("\x1b")
+    player.press(escape)
     expect_totals(edit player, player.app)
   }
 }
 
 test "quitting as the rain starts counts that month on neither slope" {
   var player = Player(is_wild: true)
-  player.press("p{"k".repeat(19)}pg\r")
+  player.peg_to_the_top()
+  player.press("g\r")
   while player.app.game.phase is :walking { player.app.advance() }
   expect shows(player.press(""), "Soil lost 0 38")
   player.press("qy")
@@ -210,15 +207,15 @@ test "whenever a game is left, both tallies count just the months that are over"
 
 test "a month that's over only on the slope with no crew isn't counted" {
   var player = Player(is_wild: true)
-  player.press("p{"k".repeat(19)}pg")
+  player.peg_to_the_top()
+  player.press("g")
   expect quit_throughout_month(edit player.app)
 }
 
 test "with no color, the report inks half a character for each worn square" {
   set_time_limit(120s)
-  var player = Player()
-  player.app.palette = :no_color
-  screen = player.press("\ryf".repeat(7))
+  var player = Player(palette: :no_color)
+  screen = player.press(skip_season)
   maps = screen.lines().filter_map(line => line.split_text("│").get(1)).join("")
   slope = player.app.game.slope
   worn = grid.spots.count(spot => slope.wear(spot) is not :meadow)
@@ -249,9 +246,8 @@ fn color_at(lines: [List<(Char, Style)>], margin: Int, spot: Spot) -> tui.Color 
 
 test "with 256 colors, the report tells trampled squares from the meadows that share their place" {
   set_time_limit(120s)
-  var player = Player(3)
-  player.app.palette = :ansi256
-  player.press("\ryf".repeat(7))
+  var player = Player(3, palette: :ansi256)
+  player.press(skip_season)
   lines = report_maps(player.app)
   slope = player.app.game.slope
   for (worn, green) in [(grid.at(17, 14), grid.at(17, 15)), (grid.at(10, 17), grid.at(10, 16))] {
@@ -314,7 +310,7 @@ test "the screen and the farewell have the crew's map" {
   var player = tended_season()
   player.app.palette = :no_color
   app = player.app
-  screen = player.press("\x1b")
+  screen = player.press(escape)
   for y, row in Lens.land.map(app.game.slope).chunks(grid.columns).list() {
     line = row.map(tile => tile.mark).join("")
     expect farewell(app).lines()[y + 1].replace("\x1b[0m", "") == line

@@ -3,7 +3,7 @@ import ./game { Game }
 import ./grid { Spot }
 import ./helpers { figures }
 import ./lenses { Lens }
-import ./player { Player }
+import ./player { Player, escape, skip_month }
 import ./report
 
 const up = "\x1b[A"
@@ -53,7 +53,7 @@ test "a job's key does it at the cursor, and u takes it back" {
 test "the screen gives the state of the square at the cursor, and what each job would take there" {
   set_time_limit(120s)
   var player = Player()
-  player.press("\ryf".repeat(6))
+  player.press(skip_month.repeat(6))
   slope = player.app.game.slope
   spot = grid.spots
       .filter(each => slope.plots[each].work is none)
@@ -72,9 +72,8 @@ test "the screen gives the state of the square at the cursor, and what each job 
 
 test "the trail at the trailhead is flagged when it needs mending" {
   set_time_limit(120s)
-  var player = Player()
-  player.app = App.new(0)
-  expect player.press("\ryf".repeat(5)).contains("[] trailhead · trail, 23% sound")
+  var player = Player(0)
+  expect player.press(skip_month.repeat(5)).contains("[] trailhead · trail, 23% sound")
   expect player.press("k").contains("P!")
 }
 
@@ -117,7 +116,7 @@ test "a month comes out the same whether it's watched or skipped" {
 
 test "Tab goes around the views, and looking changes nothing" {
   var player = Player()
-  player.press("\ryf")
+  player.press(skip_month)
   game = player.app.game
   for title in ["Likely routes", "Where rain runs", "All footfalls", "Soil moved", "The land"] {
     text = player.press("\t")
@@ -154,13 +153,13 @@ test "the likely routes change as soon as brush is laid across a shortcut" {
 test "a crew that does nothing ends the season level with no crew" {
   set_time_limit(120s)
   var player = Player()
-  expect not player.press("\ryf".repeat(6)).contains("is over")
-  text = player.press("\ryf")
+  expect not player.press(skip_month.repeat(6)).contains("is over")
+  text = player.press(skip_month)
   expect text.contains("Season 1 is over") and text.count("missed") == 3 and not text.contains("…")
   expect player.app.game == player.app.untended
 
   // Keys don't reach the slope behind the report, and closing it doesn't open the trail.
-  expect not player.press("d\r\x1b").contains("is over")
+  expect not player.press("d\r{escape}").contains("is over")
   expect player.app.game == player.app.untended and player.app.game.phase is :working
 }
 
@@ -171,9 +170,9 @@ test "a wild slope suggests pegging, and is just as wild with no crew" {
   expect text.contains("Press p to peg") and not text.contains("…")
   expect text.count("░░") == 1  // That's the sidebar's sample.
 
-  player.press("\ryf")
+  player.press(skip_month)
   expect figures(player.app.game) == (7, 5, 38, 2) and player.app.untended == player.app.game
-  player.press("\ryf".repeat(6))
+  player.press(skip_month.repeat(6))
   expect figures(player.app.game) == (113, 85, 593, 28) and player.app.untended == player.app.game
   expect report.farewell(player.app).starts_with("Wild slope 1 in April, season 2\n")
 }
@@ -183,7 +182,7 @@ test "the crew's work never reaches the slope with no crew, which keeps to the s
   var player = Player(), alone = App.new(1).game
   player.press(each("kb hhjj", "s kkkk"))
   for _ in 0..2 {
-    player.press("\ryf")
+    player.press(skip_month)
     alone.finish_month()
     expect player.app.untended == alone and player.app.game != alone
     expect player.app.game.forecast == alone.forecast
@@ -225,7 +224,7 @@ test "the month stands still while the terminal is too small, or it asks about q
 
 test "q asks first if there's anything to lose" {
   var player = Player()
-  expect player.press("{each("d", "\ry", "\ryf")}q").contains("Leave the slope?")
+  expect player.press("{each("d", "\ry", skip_month)}q").contains("Leave the slope?")
   expect not player.press("n").contains("Leave the slope?") and not player.session.has_quit()
   player.press("qy")
   expect player.session.has_quit()
