@@ -1,5 +1,5 @@
 import ./game { Game, Tally }
-import ./player { Player, escape, skip_month, skip_season }
+import ./player { Player, after_idle_season, escape, skip_month, skip_season }
 import ./screens { shows }
 
 const full = (80, 24)
@@ -118,10 +118,13 @@ test "a job that was refused or undone isn't work, but one hour is" {
   expect player.app.game.crew.hours_worked == 1 and player.app.game.phase is :walking
 }
 
-test "Enter too many times at the season's report doesn't give up April" {
+test "Enter too many times neither closes the season's report nor gives up April" {
   set_time_limit(120s)
   var player = Player()
-  season_report = player.press(skip_season)
+  player.press(skip_month.repeat(6))
+  season_report = player.press(each(skip_month, "d\rf") + "\r".repeat(5))
+  expect season_report.contains("Season 1 is over")
+    and season_report.contains("Press Esc to go on.")
   for row in ["Reached top 175", "Turned back 23", "Soil lost 386", "Gullies 37"] {
     expect shows(season_report, "{row} {row}")
   }
@@ -130,25 +133,17 @@ test "Enter too many times at the season's report doesn't give up April" {
   player.press("qn")
   expect player.resize(full) == season_report
 
-  player.press("\r\r\r{escape}")
-  screen = player.press("\r\r\rn")
-  expect screen.contains("April, season 2") and screen.contains("32 h left")
+  april = player.press("\r\r\r" + each(escape, "q"))
+  expect april.contains("April, season 2") and april.contains("32 h left")
+  expect not april.contains("is over") and not asks_to_quit(april)
+  expect player.press("\r\r\rn") == april
   expect player.app.game.phase is :working and player.app.game.crowd.has_left()
 }
 
-test "Enter leaves the season's report open, Esc or q closes it, and Enter still closes the help" {
+test "Enter, Esc or q closes the help" {
   set_time_limit(120s)
-  var player = Player()
-  player.press(skip_month.repeat(6))
-  var screen = player.press("d\rf" + "\r".repeat(5))
-  expect screen.contains("Season 1 is over") and screen.contains("Press Esc to go on.")
-  for row in ["Reached top 175", "Turned back 23", "Soil lost 386", "Gullies 37"] {
-    expect shows(screen, "{row} {row}")
-  }
-
-  screen = player.press(each(escape, "q"))
-  expect screen.contains("April, season 2") and screen.contains("32 h left")
-  expect not screen.contains("is over") and not asks_to_quit(screen)
+  var player = after_idle_season()
+  screen = player.press("")
   expect player.press("?").contains("Press Enter to go on.")
   expect player.press(each("\r", escape, "q")) == screen
 }
