@@ -6,6 +6,9 @@ import ./slope { Plot, Slope, Structure, Work }
 
 pub const middle = 14
 
+// The squares at these columns and rows.
+pub fn squares(places: [(Int, Int)]) -> List<Spot> { places.map(((x, y)) => grid.at(x, y)) }
+
 // An even slope of one in three that's all in plants, with the view straight above the trailhead.
 pub fn meadow() -> Slope {
   layers = List.filled_by(spot_count, spot => {
