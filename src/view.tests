@@ -5,8 +5,13 @@ import ./helpers { figures }
 import ./lenses { Lens }
 import ./player { Player, escape, skip_month }
 import ./report
+import ./screens { legend, styles_of }
 
 const up = "\x1b[A"
+const home = "\x1b[H"
+const end = "\x1b[F"
+const page_up = "\x1b[5~"
+const page_down = "\x1b[6~"
 
 test "the first screen has the trail and the view, with the cursor at the trailhead" {
   var player = Player()
@@ -23,6 +28,20 @@ test "the top line names the storm that's coming" {
   expect player.press("").contains("walkers, then {name} ")
 }
 
+test "slope 4's forecasts go from a shower to a cloudburst" {
+  set_time_limit(120s)
+  var player = Player(4)
+  for (months_later, month, storm) in [
+    (0, "April", "a storm"),
+    (1, "May", "a shower"),
+    (2, "July", "a heavy storm"),
+    (3, "October", "a cloudburst"),
+  ] {
+    top_line = player.press(skip_month.repeat(months_later)).lines()[0]
+    expect top_line.starts_with(month) and top_line.contains("then {storm} ")
+  }
+}
+
 test "arrows, letters and the number pad move the cursor, which stops at the edge" {
   var player = Player()
   start = player.app.cursor
@@ -30,6 +49,27 @@ test "arrows, letters and the number pad move the cursor, which stops at the edg
   expect player.app.cursor == grid.offset(start, 0, -3)
   player.press("kh".repeat(30))
   expect player.app.cursor == grid.at(0, 0)
+}
+
+test "Home, End, Page Up and Page Down move diagonally, and stop at the edge" {
+  var player = Player()
+  for (key, presses, x, y) in [
+    (home, 2, 11, 17),
+    (page_up, 3, 14, 14),
+    (end, 1, 13, 15),
+    (page_down, 4, 17, 19),
+    (page_down, 1, 17, 19),
+  ] {
+    player.press(key.repeat(presses))
+    expect player.app.cursor == grid.at(x, y)
+  }
+}
+
+test "the game is centered in a larger terminal" {
+  var player = Player()
+  rows = player.resize((100, 30)).lines()
+  expect rows[3].starts_with(" ".repeat(10) + "April, season 1")
+  expect rows[26].contains("? help  q quit")
 }
 
 test "a terminal of any size shows the game or says that it's too small" (columns: u8, rows: u8) {
@@ -84,6 +124,27 @@ test "the screen says why a job was refused, until the cursor moves" {
   expect player.press("j" + "sx".repeat(4) + "s").contains("That takes 6 h")
 }
 
+fn dimmed_jobs(edit player: Player) -> Text {
+  frame = player.frame()
+  ["trail", "steps", "drain", "brush", "clear", "rake"]
+    .filter(
+      name => frame.runs()[3..9]
+        .any(row => row.any(run => run.style.dim and run.text.contains(name)))
+    )
+    .join(" ")
+}
+
+test "a refusal is in bold red, and the sidebar dims the jobs that make no sense at the cursor" {
+  var player = Player()
+  expect player.press("xx").contains("31 h left")
+  expect styles_of(player.frame(), "Nothing is built there.") == [Style { color: :red, bold: true }]
+  expect dimmed_jobs(edit player) == "brush clear rake"
+
+  screen = player.press("tt")
+  expect screen.contains("That needs no mending.") and screen.contains("30 h left")
+  expect dimmed_jobs(edit player) == "trail brush rake"
+}
+
 test "Space repeats the last job wherever the cursor goes, until it's pressed again" {
   var player = Player()
   expect player.press("d hh").contains("3 h repeat")
@@ -136,6 +197,31 @@ test "the sidebar lists raking, and leaves room for each view's legend and the l
     for i, entry in player.app.lens.legend(player.app.game.slope) {
       expect rows[16 + i].ends_with(entry.meaning)
     }
+  }
+}
+
+test "the legend follows the walkers and the rain, and then goes back to the land" {
+  set_time_limit(120s)
+  var player = Player()
+  expect legend(player.press("d\r")) == ["The land", "runner", "hiker", "family", "elder"]
+
+  while player.app.game.phase is :walking { player.app.advance() }
+  screen = player.press("")
+  expect legend(screen) == ["Where rain runs", "trickle", "stream", "torrent"]
+  expect screen.contains("The rain finds the bare ground.")
+
+  may = player.press("f")
+  expect may.contains("May, season 1") and legend(may)[..2] == ["The land", "meadow"]
+}
+
+test "another view keeps its legend through the walkers and the rain" {
+  set_time_limit(120s)
+  var player = Player()
+  player.press("vvvd\r")
+  while player.app.game.phase is not :working {
+    expect legend(player.press(""))
+      == ["All footfalls", "1 or more", "20 or more", "100 or more", "400 or more"]
+    player.app.advance()
   }
 }
 

@@ -1,4 +1,5 @@
 // Pegging, pulling pegs and building on them, by the keys. Slope 1 climbs from (13, 19) to (13, 0).
+import extra/tui { Style }
 import ../controls
 import ../crew { Job }
 import ../game { Game }
@@ -7,7 +8,7 @@ import ../helpers { figures, squares }
 import ../lenses { Lens }
 import ../lines
 import ../player { Player, after_idle_season, escape, skip_month }
-import ../screens { mark_at, marked_with }
+import ../screens { legend, mark_at, marked_with, styles_of }
 
 test "a pegged line begins the game, but isn't work, and changes no tally" {
   var player = Player(is_wild: true)
@@ -103,6 +104,20 @@ test "one u takes back a whole g, and a trail that's built gets walkers to the t
   player.press(skip_month.repeat(6))
   expect figures(player.app.game) == (182, 16, 431, 20)
   expect figures(player.app.untended) == (113, 85, 593, 28)
+}
+
+test "g answers in bold green, and its trail eases each kind of walker's climb" {
+  var player = Player(is_wild: true)
+  expect legend(player.press("v"))[..5]
+    == ["Likely routes", "runner puffing", "hiker puffing", "family giving up", "elder giving up"]
+
+  player.press("V")
+  player.peg_to_the_top()
+  player.press("g")
+  expect styles_of(player.frame(), "Laid 25 squares of trail, with 0 pegs left.")
+    == [Style { color: :green, bold: true }]
+  expect legend(player.press("v"))[1..5]
+    == ["runner at ease", "hiker at ease", "family at ease", "elder puffing"]
 }
 
 test "g skips what's been paved or pulled, and builds over brush" {

@@ -1,11 +1,20 @@
 // Repeating a job as the cursor moves, by the keys. On slope 1, the cursor starts at (13, 19).
 import ../controls
 import ../grid
-import ../player { Player, skip_month }
+import ../player { Player, escape, skip_month }
+import ../screens { mark_at }
 import ../slope { Work }
 
 fn work_at(player: Player, x: Int, y: Int) -> Work? {
   player.app.game.slope.plots[grid.at(x, y)].work
+}
+
+test "the cursor shows that a job is repeating, until Esc stops it" {
+  var player = Player()
+  expect mark_at(player.press("d "), grid.at(13, 19)) == "<>"
+  expect mark_at(player.press("h{escape}"), grid.at(12, 19)) == "[]"
+  expect player.press("h").contains("26 h left")
+  expect work_at(player, 11, 19) == Work { structure: :trail, condition: 86 }
 }
 
 test "repeated trail leaves steps alone and goes on mending, but t still replaces them" {
