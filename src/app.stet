@@ -1,6 +1,7 @@
 // The state of the interface, and what the player can do to it.
 import colors { ColorSupport }
-import ./crew { Job, Refusal }
+import ./answers { Answer }
+import ./crew { Job }
 import ./game { Game }
 import ./grid { Spot }
 import ./lenses { Lens }
@@ -8,15 +9,6 @@ import ./lines { Limit }
 import ./slope { Plot, Structure }
 
 pub type Dialog = help | season_report | confirm_no_work
-
-// The answer to the last key, which is shown in place of the news.
-pub type Notice =
-  | refused(Refusal)
-  | left_alone(built: Structure, wanted: Structure)
-  | blocked_start
-  | no_line(Limit)
-  | built(squares: Size, pegs_left: Size)
-  | raked(units: Size)
 
 pub data App {
   game: Game,
@@ -34,7 +26,8 @@ pub data App {
   // While a line is being drawn, it runs from here to the cursor.
   line_start: Spot? = none,
   limit: Limit = 25,
-  notice: Notice? = none,
+  // The answer to the last key, which is shown in place of the news.
+  answer: Answer? = none,
   // Where the cursor was for each of this month's changes, and the game as it was before.
   undo_stack: List<(Spot, Frozen<Game>)> = [],
 }
@@ -60,7 +53,7 @@ pub fn App.move_cursor(edit self, right: Int, down: Int) {
   }
 
   @cursor = grid.offset(@cursor, right, down) else return
-  @notice = none
+  @answer = none
   if @is_repeating { @repeat_job() }
 }
 
@@ -77,7 +70,7 @@ fn App.repeat_job(edit self) {
   if @job is :build(wanted)
       and @game.slope.plots[@cursor].work is some(built)
       and not may_repeat_over(built.structure, wanted) {
-    @notice = :left_alone(built.structure, wanted)
+    @answer = :refused(:left_alone(built.structure, wanted))
   } else {
     @work(@job)
   }
@@ -85,15 +78,15 @@ fn App.repeat_job(edit self) {
 
 pub fn App.work(edit self, job: Job) {
   @job = job
-  @notice = none
+  @answer = none
   before = Frozen.of(@game)
   @game.work(@cursor, job) catch refusal {
-    @notice = :refused(refusal)
+    @answer = :refused(refusal)
     return
   }
 
   if job is :rake {
-    @notice = :raked(@game.slope.ground.soil(@cursor) - before.slope.ground.soil(@cursor))
+    @answer = :done(:raked(@game.slope.ground.soil(@cursor) - before.slope.ground.soil(@cursor)))
   }
 
   @undo_stack.push((@cursor, before))
@@ -101,11 +94,11 @@ pub fn App.work(edit self, job: Job) {
 
 pub fn App.start_line(edit self) {
   if @game.slope.plots[@cursor].obstacle is not none {
-    @notice = :blocked_start
+    @answer = :refused(:blocked_start)
     return
   }
 
-  @notice = none
+  @answer = none
   @is_repeating = false
   @line_start = @cursor
 }
@@ -117,12 +110,12 @@ pub fn App.line(self) -> List<Spot>? {
 
 pub fn App.change_limit(edit self, change: Int) {
   @limit = Limit.of(@limit + change) else return
-  @notice = none
+  @answer = none
 }
 
 pub fn App.peg_line(edit self) {
   line = @line() else {
-    @notice = :no_line(@limit)
+    @answer = :refused(:no_line(@limit))
     return
   }
 
@@ -132,23 +125,23 @@ pub fn App.peg_line(edit self) {
 }
 
 pub fn App.stop_drawing(edit self) {
-  @notice = none
+  @answer = none
   @line_start = none
 }
 
 pub fn App.build_on_pegs(edit self) {
   before = Frozen.of(@game)
   squares = @game.build_on_pegs() catch refusal {
-    @notice = :refused(refusal)
+    @answer = :refused(refusal)
     return
   }
 
-  @notice = :built(squares, @game.pegs.size)
+  @answer = :done(:laid(squares, @game.pegs.size))
   @undo_stack.push((@cursor, before))
 }
 
 pub fn App.undo(edit self) {
-  @notice = none
+  @answer = none
   (spot, before) = @undo_stack.pop() else return
   @cursor = spot
   @game = before.value
@@ -164,7 +157,7 @@ pub fn App.open_trail(edit self) {
   @dialog = none
   @undo_stack.clear()
   @is_repeating = false
-  @notice = none
+  @answer = none
   @advance()
 }
 

@@ -1,21 +1,11 @@
 // The volunteers: what they can do in a month, and how long each job takes.
+import ./answers { Refusal }
 import ./grid { Spot, spot_count }
 import ./slope { Plot, Slope, Structure, Work }
 
 pub const hours_per_workday = 8
 
 pub type Job = build(Structure) | clear | rake
-
-pub type Refusal =
-  | obstructed
-  | landmark
-  | already_sound
-  | nothing_to_clear
-  | not_a_gully
-  | no_soil_to_rake
-  | out_of_time(needed: Size)
-  | no_pegs
-  | no_time_for_peg(needed: Size)
 
 pub table hours_to_build(structure: Structure) -> Size {
   :trail => 1

@@ -1,8 +1,9 @@
 // One slope through the months. In each, the crew works, the walkers come, and then a storm does.
 part proofs/game
 
+import ./answers { Refusal }
 import ./calendar { Date, Forecast }
-import ./crew { Crew, Job, Refusal, hours_for }
+import ./crew { Crew, Job, hours_for }
 import ./grid { Spot }
 import ./ground { Ground }
 import ./slope { Plot, Slope, Work }

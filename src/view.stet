@@ -1,6 +1,7 @@
 // The layout of the screen.
 import extra/term_ui as ui
 import extra/tui { Run, Style }
+import ./answers { Answer }
 import ./app { App }
 import ./controls
 import ./dialogs
@@ -58,9 +59,8 @@ fn screen(app: App) {
   })
 
   ui.label(wording.square(game, app.cursor))
-  if app.notice is some(notice) {
-    color: tui.Color = if notice is :built(_, _) | :raked(_) { :green } else { :red }
-    ui.label(wording.notice(notice), style: Style { color, bold: true })
+  if app.answer is some(answer) {
+    show_answer(answer)
   } else if app.line_start is not none {
     ui.label(wording.line(game.slope, app.limit, app.line()), style: bold)
   } else {
@@ -74,4 +74,11 @@ fn screen(app: App) {
   }
 
   ui.styled_text(hints, wraps: false)
+}
+
+fn show_answer(answer: Answer) {
+  match answer {
+    :done(success) => ui.label(wording.success(success), style: Style { ..bold, color: :green })
+    :refused(reason) => ui.label(wording.refusal(reason), style: Style { ..bold, color: :red })
+  }
 }

@@ -1,19 +1,14 @@
 // The sentences that tell the player what's going on.
-import ./app { Notice }
+import ./answers { Refusal, Success }
 import ./calendar { Date }
-import ./crew { Refusal }
 import ./game { Game, Tally }
 import ./grid { Spot }
 import ./lines { Limit }
 import ./slope { Slope, Structure }
 
-pub fn notice(answer: Notice) -> Text {
-  match answer {
-    :refused(reason) => refusal(reason)
-    :left_alone(built, wanted) => "Repeating won't replace {noun(built)} with {noun(wanted)}."
-    :blocked_start => "A line can't start on a pine or a boulder."
-    :no_line(limit) => "No line at {limit}%, so there's nothing to peg."
-    :built(squares, pegs_left) => {
+pub fn success(done: Success) -> Text {
+  match done {
+    :laid(squares, pegs_left) => {
       pegs = pegs_left.with_noun("peg", "pegs")
       "Laid {squares.with_noun("square", "squares")} of trail, with {pegs} left."
     }
@@ -25,7 +20,7 @@ fn noun(structure: Structure) -> Str {
   if structure is :drain { "a drain" } else { structure.name }
 }
 
-fn refusal(reason: Refusal) -> Text {
+pub fn refusal(reason: Refusal) -> Text {
   match reason {
     :obstructed => "The crew can't shift that."
     :landmark => "The trailhead and the viewpoint have to stay open."
@@ -36,6 +31,9 @@ fn refusal(reason: Refusal) -> Text {
     :out_of_time(needed) => {
       "That takes {needed} h, which the crew doesn't have. Enter opens the trail."
     }
+    :left_alone(built, wanted) => "Repeating won't replace {noun(built)} with {noun(wanted)}."
+    :blocked_start => "A line can't start on a pine or a boulder."
+    :no_line(limit) => "No line at {limit}%, so there's nothing to peg."
     :no_pegs => "There are no pegs to build on. Press p to peg out a line."
     :no_time_for_peg(needed) => {
       "The next peg takes {needed} h, which the crew doesn't have. Enter opens the trail."

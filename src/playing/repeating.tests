@@ -86,7 +86,7 @@ test "a move does just what the job's key would, or else leaves the square alone
     pressed.press(if allowed.contains("{key}") { "l{key} " } else { "l " })
     if not allowed.contains("{key}") {
       expect screen.contains("Repeating won't replace")
-      moved.app.notice = none
+      moved.app.answer = none
     }
 
     expect moved.app == pressed.app
