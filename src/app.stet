@@ -1,6 +1,6 @@
 // The state of the interface, and what the player can do to it.
 import colors { ColorSupport }
-import ./answers { Answer }
+import ./answers { Answer, Refusal, Success }
 import ./crew { Job }
 import ./game { Game }
 import ./grid { Spot }
@@ -78,18 +78,8 @@ fn App.repeat_job(edit self) {
 
 pub fn App.work(edit self, job: Job) {
   @job = job
-  @answer = none
-  before = Frozen.of(@game)
-  @game.work(@cursor, job) catch refusal {
-    @answer = :refused(refusal)
-    return
-  }
-
-  if job is :rake {
-    @answer = :done(:raked(@game.slope.ground.soil(@cursor) - before.slope.ground.soil(@cursor)))
-  }
-
-  @undo_stack.push((@cursor, before))
+  spot = @cursor
+  @attempt((edit game) => game.work(spot, job))
 }
 
 pub fn App.start_line(edit self) {
@@ -119,9 +109,11 @@ pub fn App.peg_line(edit self) {
     return
   }
 
-  @undo_stack.push((@cursor, Frozen.of(@game)))
-  @game.peg(line)
   @stop_drawing()
+  @attempt((edit game) => {
+    game.peg(line)
+    none
+  })
 }
 
 pub fn App.stop_drawing(edit self) {
@@ -130,13 +122,21 @@ pub fn App.stop_drawing(edit self) {
 }
 
 pub fn App.build_on_pegs(edit self) {
+  @attempt((edit game) => {
+    squares = game.build_on_pegs()
+    :laid(squares, game.pegs.size)
+  })
+}
+
+// Makes a change to the game, and gives its answer. Unless it's refused, `undo` can take it back.
+fn App.attempt(edit self, change: fn(edit Game) -> Success? fails Refusal) {
   before = Frozen.of(@game)
-  squares = @game.build_on_pegs() catch refusal {
+  success = change(edit @game) catch refusal {
     @answer = :refused(refusal)
     return
   }
 
-  @answer = :done(:laid(squares, @game.pegs.size))
+  @answer = success.map(done => Answer.done(done))
   @undo_stack.push((@cursor, before))
 }
 

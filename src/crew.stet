@@ -1,5 +1,5 @@
 // The volunteers: what they can do in a month, and how long each job takes.
-import ./answers { Refusal }
+import ./answers { Refusal, Success }
 import ./grid { Spot, spot_count }
 import ./raking
 import ./slope { Plot, Slope, Structure, Work }
@@ -67,7 +67,7 @@ spec fn is_open_ground(slope: Slope, spot: Spot) -> Bool {
 }
 
 // The claims write out their own numbers, so that a slip in a constant above can't pass unnoticed.
-pub fn Crew.work(edit self, edit slope: Slope, spot: Spot, job: Job) {
+pub fn Crew.work(edit self, edit slope: Slope, spot: Spot, job: Job) -> ignorable Success? {
   // A job that's refused costs nothing and changes nothing.
   claim if fails { self == old self and slope == old slope }
 
@@ -116,6 +116,8 @@ pub fn Crew.work(edit self, edit slope: Slope, spot: Spot, job: Job) {
       if structure.is_tread { plot.plants = 0 }
     }
     :clear => plot.work = none
-    :rake => raking.rake(edit slope, spot)
+    :rake => return :raked(raking.rake(edit slope, spot))
   }
+
+  none
 }

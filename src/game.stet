@@ -1,7 +1,7 @@
 // One slope through the months. In each, the crew works, the walkers come, and then a storm does.
 part proofs/game
 
-import ./answers { Refusal }
+import ./answers { Refusal, Success }
 import ./calendar { Date, Forecast }
 import ./crew { Crew, Job, hours_for }
 import ./grid { Spot }
@@ -118,7 +118,7 @@ spec fn trail_hours(ground: Ground, spot: Spot) -> Int { 1 + ground.gully_depth(
 // On a pegged square, clearing only pulls the peg.
 pub fn Game.pulls_peg(self, spot: Spot, job: Job) -> Bool { job is :clear and @pegs.has(spot) }
 
-pub fn Game.work(edit self, spot: Spot, job: Job) {
+pub fn Game.work(edit self, spot: Spot, job: Job) -> ignorable Success? {
   require @phase is :working
 
   claim job is :rake or @slope.ground == (old @slope).ground
@@ -131,6 +131,11 @@ pub fn Game.work(edit self, spot: Spot, job: Job) {
   // Soil only moves downhill, and raking leaves the pegs.
   claim @slope.ground.has_only_sunk_since((old @slope).ground)
   claim if job is :rake { @pegs == old @pegs }
+
+  // Raking reports just what the gully has gained.
+  claim if job is :rake and succeeds {
+    result == :raked(@slope.ground.soil(spot) - (old @slope).ground.soil(spot))
+  }
 
   // Pulling a peg is free, and leaves whatever is built there.
   claim if (old self).pulls_peg(spot, job) { succeeds and self == Game { ..old self, pegs: @pegs } }
@@ -154,8 +159,9 @@ pub fn Game.work(edit self, spot: Spot, job: Job) {
   }
 
   is_pulling = @pulls_peg(spot, job)
-  if not is_pulling { @crew.work(edit @slope, spot, job) }
+  success = if is_pulling { none } else { @crew.work(edit @slope, spot, job) }
   if is_pulling or @slope.plots[spot].is_tread() { @pegs.retain(peg => peg != spot) }
+  success
 }
 
 // Pegs each unpaved square of a line that has no peg yet.

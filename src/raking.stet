@@ -12,11 +12,11 @@ pub fn check(slope: Slope, spot: Spot) {
   if find_source(slope, spot) is none { fail Refusal.no_soil_to_rake }
 }
 
-// Rakes into a gully that has passed `check`.
-pub fn rake(edit slope: Slope, gully: Spot) {
+// Rakes into a gully that has passed `check`, and returns how many units it moved.
+pub fn rake(edit slope: Slope, gully: Spot) -> Size {
   source = find_source(slope, gully) else panic("check found soil to rake")
   wanted = min(spare_soil(slope, source), slope.ground.gully_depth(gully))
-  _ = slope.ground.slide(source, gully, wanted)
+  slope.ground.slide(source, gully, wanted)
 }
 
 // The neighbor with the most soil to spare. Soil only moves downhill, even when it's raked, so this
