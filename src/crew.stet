@@ -8,15 +8,24 @@ pub const hours_per_workday = 8
 
 pub type Job = build(Structure) | clear | rake
 
-pub table hours_to_build(structure: Structure) -> Size {
+table hours_to_build(structure: Structure) -> Size {
   :trail => 1
   :steps => 6
   :drain => 3
   :brush => 2
 }
 
-pub const hours_to_clear = 1
-pub const hours_to_rake = 1
+const hours_to_clear = 1
+const hours_to_rake = 1
+
+// How long a job takes with no mending or digging.
+pub fn Job.usual_hours(self) -> Size {
+  match self {
+    :build(structure) => hours_to_build(structure)
+    :clear => hours_to_clear
+    :rake => hours_to_rake
+  }
+}
 
 // A tread takes an hour longer for each this many centimeters that its spot is gullied.
 const gully_cm_per_hour = 15

@@ -115,38 +115,56 @@ spec fn has_laid_trail(before: Slope, after: Slope, squares: [Spot]) -> Bool {
 // The hours that trail takes on an unpaved square.
 spec fn trail_hours(ground: Ground, spot: Spot) -> Int { 1 + ground.gully_depth(spot) / 15 }
 
-// On a pegged square, clearing only pulls the peg.
-pub fn Game.pulls_peg(self, spot: Spot, job: Job) -> Bool { job is :clear and @pegs.has(spot) }
+// What asking for a job comes to, on a given square.
+pub type Task = job(Job) | pull_peg
+
+pub fn Game.task_at(self, spot: Spot, job: Job) -> Task {
+  if job is :clear and @pegs.has(spot) { :pull_peg } else { :job(job) }
+}
+
+const hours_to_pull_peg = 0
+
+// Returns how long a task would take, or fails if it can't be done at that spot.
+pub fn Game.quote(self, spot: Spot, task: Task) -> Size {
+  match task {
+    :job(job) => hours_for(@slope, spot, job)
+    :pull_peg => hours_to_pull_peg
+  }
+}
+
+// How long a task takes with no mending or digging.
+pub fn Task.usual_hours(self) -> Size {
+  match self {
+    :job(job) => job.usual_hours()
+    :pull_peg => hours_to_pull_peg
+  }
+}
 
 pub fn Game.work(edit self, spot: Spot, job: Job) -> ignorable Success? {
   require @phase is :working
 
-  claim job is :rake or @slope.ground == (old @slope).ground
+  // A task that's refused changes nothing, and one that's done takes the time that was quoted.
+  spec task = (old self).task_at(spot, job)
   claim if fails { self == old self }
   claim if succeeds {
-    (old self).pulls_peg(spot, job)
-      or @crew.hours_worked == (old @crew).hours_worked + hours_for(old @slope, spot, job)
+    @crew.hours_worked == (old @crew).hours_worked + (old self).quote(spot, task)
   }
 
-  // Soil only moves downhill, and raking leaves the pegs.
+  // A peg goes just when it's pulled or paved, and the others keep their order. Pulling one is
+  // free, and leaves whatever is built there.
+  spec other_pegs = (old @pegs).filter(peg => peg != spot)
+  claim match task {
+    :job(_) => @pegs == if @slope.plots[spot].is_tread() { other_pegs } else { old @pegs }
+    :pull_peg => succeeds and self == Game { ..old self, pegs: other_pegs }
+  }
+
+  // Only raking moves soil, and only downhill. It leaves the pegs, and reports just what it moved.
+  claim job is :rake or @slope.ground == (old @slope).ground
   claim @slope.ground.has_only_sunk_since((old @slope).ground)
   claim if job is :rake { @pegs == old @pegs }
-
-  // Raking reports just what the gully has gained.
   claim if job is :rake and succeeds {
     result == :raked(@slope.ground.soil(spot) - (old @slope).ground.soil(spot))
   }
-
-  // Pulling a peg is free, and leaves whatever is built there.
-  claim if (old self).pulls_peg(spot, job) { succeeds and self == Game { ..old self, pegs: @pegs } }
-
-  // A peg goes just when it's pulled or paved, and the others keep their order.
-  claim @pegs
-    == if (old self).pulls_peg(spot, job) or @slope.plots[spot].is_tread() {
-      (old @pegs).filter(peg => peg != spot)
-    } else {
-      old @pegs
-    }
 
   // What `t` does on an unpaved square, in the same terms as `build_on_pegs`.
   claim if job == :build(:trail) and can_pave((old @slope).plots[spot]) {
@@ -158,10 +176,17 @@ pub fn Game.work(edit self, spot: Spot, job: Job) -> ignorable Success? {
       }
   }
 
-  is_pulling = @pulls_peg(spot, job)
-  success = if is_pulling { none } else { @crew.work(edit @slope, spot, job) }
-  if is_pulling or @slope.plots[spot].is_tread() { @pegs.retain(peg => peg != spot) }
-  success
+  match @task_at(spot, job) {
+    :job(_) => {
+      success = @crew.work(edit @slope, spot, job)
+      if @slope.plots[spot].is_tread() { @pegs.retain(peg => peg != spot) }
+      success
+    }
+    :pull_peg => {
+      @pegs.retain(peg => peg != spot)
+      none
+    }
+  }
 }
 
 // Pegs each unpaved square of a line that has no peg yet.

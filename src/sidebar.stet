@@ -3,9 +3,7 @@ import extra/term_ui as ui
 import extra/tui { Run, Style }
 import ./app { App }
 import ./controls
-import ./crew {
-  Crew, Job, hours_for, hours_per_workday, hours_to_build, hours_to_clear, hours_to_rake,
-}
+import ./crew { Crew, Job, hours_per_workday }
 import ./lenses { LegendEntry }
 import ./tiles
 import ./walkers { Kind }
@@ -38,27 +36,20 @@ fn show_time(crew: Crew) {
 
 // Shows what a job would take at the cursor. If it can't be done there, its usual time is dimmed.
 fn show_job(app: App, key: Char, job: Job) {
-  pulls_peg = app.game.pulls_peg(app.cursor, job)
-  (sample, name, usual_hours) = match job {
-    :build(structure) => {
-      (tiles.of_structure(structure).run(app.palette), structure.name, hours_to_build(structure))
-    }
-    :clear if pulls_peg => (tiles.peg.run(app.palette), "pull", 0)
-    :clear => (Run { text: "  " }, "clear", hours_to_clear)
-    :rake => (Run { text: "  " }, "rake", hours_to_rake)
+  task = app.game.task_at(app.cursor, job)
+  (sample, name) = match task {
+    :job(:build(structure)) => (tiles.of_structure(structure).run(app.palette), structure.name)
+    :job(:clear) => (Run { text: "  " }, "clear")
+    :job(:rake) => (Run { text: "  " }, "rake")
+    :pull_peg => (tiles.peg.run(app.palette), "pull")
   }
 
-  hours: Size? = if pulls_peg {
-    0
-  } else {
-    hours_for(app.game.slope, app.cursor, job) catch _ { none }
-  }
-
+  hours: Size? = app.game.quote(app.cursor, task) catch _ { none }
   is_repeating = app.is_repeating and job == app.job
   runs: List<Run> = [
     Run { text: "{key} ", style: Style { bold: true } },
     sample,
-    Run { text: " {name} {hours else usual_hours} h ", style: Style { dim: hours is none } },
+    Run { text: " {name} {hours else task.usual_hours()} h ", style: Style { dim: hours is none } },
     Run { text: if is_repeating { "repeat" } else { "" }, style: Style { reverse: true } },
   ]
 
