@@ -1,5 +1,6 @@
 // The ways of looking at the slope, each with its legend.
 import ./grid { Spot, spot_count }
+import ./palettes { Rgb }
 import ./routes { Survey }
 import ./slope { Slope, Wear }
 import ./storm
@@ -120,7 +121,7 @@ fn route_tile(users: [Kind]) -> Tile? {
 // The look of amounts from `least` up to the next band's.
 data Band { least: Int, tile: Tile }
 
-fn band(least: Int, mark: Str, paper: tiles.Rgb) -> Band {
+fn band(least: Int, mark: Str, paper: Rgb) -> Band {
   Band { least, tile: Tile { mark, ink: 0x1c1014, paper } }
 }
 

@@ -7,6 +7,7 @@ import ./calendar { Month }
 import ./game { Game, Tally }
 import ./grid { Spot }
 import ./lenses { Lens }
+import ./palettes
 import ./slope { Slope, Wear }
 import ./tiles { Tile }
 import ./wording
@@ -76,35 +77,28 @@ fn half_size(slope: Slope, upper: Spot, lower: Spot, palette: ColorSupport) -> R
   // With 256 colors, a worn square differs from an unworn one that shares its character.
   claim if palette is :ansi256
       and (slope.wear(upper) is :meadow) != (slope.wear(lower) is :meadow) {
-    tiles.shows_mark(result.style)
+    palettes.shows_mark(result.style)
       and result.text == if slope.wear(upper) is :meadow { "▄" } else { "▀" }
   }
 
-  shows_paper = palette is :ansi256 | :true_color
   above = tiles.land(slope, upper).paper
   below = tiles.land(slope, lower).paper
   match (slope.wear(upper), slope.wear(lower)) {
     (:meadow, :meadow) =>
-      Tile { mark: " ", ink: above, paper: tiles.blend(above, below, 50) }.run(palette)
+      Tile { mark: " ", ink: above, paper: palettes.blend(above, below, 50) }.run(palette)
     (:meadow, wear) => on_meadow(Tile { mark: "▄", ink: below, paper: above }, wear, palette)
     (wear, :meadow) => on_meadow(Tile { mark: "▀", ink: above, paper: below }, wear, palette)
-
-    // Two worn squares may match, which a tile wouldn't allow.
-    _ if shows_paper => Run {
-      text: "▀",
-      style: Style { color: tiles.color(above, palette), background: tiles.color(below, palette) },
+    else => match palettes.patch_style(above, below, palette) {
+      some(style) => Run { text: "▀", style }
+      none => Tile { mark: "█", ink: above, paper: below }.run(palette)
     }
-    else => Tile { mark: "█", ink: above, paper: below }.run(palette)
   }
 }
 
-// A worn square that would round to its meadow's green takes its color from the legend instead,
+// A worn square that would be lost in its meadow's green takes its color from the legend instead,
 // since another shade of green would still look like a meadow.
 fn on_meadow(take tile: Tile, wear: Wear, palette: ColorSupport) -> Run {
-  if palette is :ansi256 and tiles.color(tile.ink, palette) == tiles.color(tile.paper, palette) {
-    tile.ink = tiles.of_wear(wear).paper
-  }
-
+  tile.ink = palettes.distinct_ink(tile.ink, tile.paper, tiles.of_wear(wear).paper, palette)
   tile.run(palette)
 }
 

@@ -1,101 +1,19 @@
 // How each square of the map looks. Each state has its own mark, so the map reads without color.
 import colors { ColorSupport }
-import extra/tui { Color, Run, Style }
+import extra/tui { Run, Style }
 import ./grid { Spot }
+import ./palettes { Rgb, blend }
 import ./slope { Percent, Plot, Slope, Structure, Wear }
 import ./storm { Stream }
 import ./walkers { Kind }
 
-// Red, green and blue, as in 0xff8000.
-pub type Rgb = Int where 0 <= it <= 0xffffff
-
 // A square is two columns of the terminal wide, and so is a `mark`.
 pub data Tile { mark: Text, ink: Rgb, paper: Rgb }
 
-fn channels(rgb: Rgb) -> (Int, Int, Int) { (rgb >> 16, (rgb >> 8) & 255, rgb & 255) }
-
-fn brightness(rgb: Rgb) -> Int {
-  (red, green, blue) = channels(rgb)
-  red + green + blue
-}
-
-// Most of the 256 colors make up a cube, with six levels each of red, green and blue.
-type Level = Int where 0 <= it <= 5
-type Levels = (Level, Level, Level)
-
-fn cube_level(channel: Int) -> Level { [48, 115, 155, 195, 235].count(least => channel >= least) }
-
-// Of 256 colors, the nearest to a dull green or brown is often a gray. So this keeps to the color
-// cube, leaves out a weak blue, and doesn't let a green round to olive.
-fn cube_levels(rgb: Rgb) -> Levels {
-  (red, green, blue) = channels(rgb)
-  green_level = cube_level(green)
-  is_green = green_level > 0 and green > red + 15
-  red_level = if is_green { min(cube_level(red), green_level - 1) } else { cube_level(red) }
-  blue_level = if blue < 115 { 0 } else { cube_level(blue) }
-  (red_level, green_level, blue_level)
-}
-
-fn cube_color(levels: Levels) -> Color {
-  (red, green, blue) = levels
-  :numbered(u8(16 + 36 * red + 6 * green + blue))
-}
-
-// A shade lighter or darker. Black can only get lighter, and white darker.
-fn next_shade(levels: Levels, prefers_lighter: Bool) -> Levels {
-  (red, green, blue) = levels
-  lighter: Levels = (min(red + 1, 5), min(green + 1, 5), min(blue + 1, 5))
-  darker: Levels = (max(red - 1, 0), max(green - 1, 0), max(blue - 1, 0))
-  if darker == levels or (prefers_lighter and lighter != levels) { lighter } else { darker }
-}
-
-// Says whether tui rounds a color to white, light gray or black, when there are only 16. Any of
-// those could be the terminal's background. The grays in between round to dark gray.
-fn rounds_to_white_or_black(rgb: Rgb) -> Bool {
-  (red, green, blue) = channels(rgb)
-  strongest = max(red, max(green, blue))
-  is_gray = strongest - min(red, min(green, blue)) < 24
-  is_gray and (strongest < 64 or strongest >= 160)
-}
-
-pub fn color(rgb: Rgb, palette: ColorSupport) -> Color {
-  if palette is :ansi256 { return cube_color(cube_levels(rgb)) }
-  if palette is :ansi16 and rounds_to_white_or_black(rgb) { return :usual }
-
-  (red, green, blue) = channels(rgb)
-  :rgb(u8(red), u8(green), u8(blue))
-}
-
-// No two of the cube's colors are alike, though the other 40 repeat some of them.
-spec fn is_in_cube(shade: Color) -> Bool { shade is :numbered(16..=231) }
-
-pub spec fn shows_mark(style: Style) -> Bool {
-  is_in_cube(style.color) and is_in_cube(style.background) and style.color != style.background
-}
-
 pub fn Tile.style(self, palette: ColorSupport) -> Style {
-  // With 256 colors, no mark is hidden by its own background.
-  claim if palette is :ansi256 { shows_mark(result) }
+  claim palettes.draws_mark(result, @ink, @paper, palette)
 
-  // Only a mark that would be hidden changes its color for that, and a background never does.
-  claim if palette is not :ansi16 {
-    result.background == color(@paper, palette)
-      and (result.color == color(@ink, palette)
-        or (palette is :ansi256 and color(@ink, palette) == result.background))
-  }
-
-  // With 16 colors, the ink and the paper may come out the same, so only one is used.
-  if palette is :ansi16 {
-    brighter = if brightness(@ink) > brightness(@paper) { @ink } else { @paper }
-    return Style { color: color(brighter, palette) }
-  }
-
-  var style = Style { color: color(@ink, palette), background: color(@paper, palette) }
-  if palette is :ansi256 and style.color == style.background {
-    style.color = cube_color(next_shade(cube_levels(@ink), brightness(@ink) > brightness(@paper)))
-  }
-
-  style
+  palettes.mark_style(@ink, @paper, palette)
 }
 
 pub fn Tile.run(self, palette: ColorSupport) -> Run { Run { text: @mark, style: @style(palette) } }
@@ -110,14 +28,6 @@ pub fn Tile.with_sign(self, sign: Char) -> Tile {
 }
 
 pub fn Tile.failing(self) -> Tile { Tile { ..@with_sign('!'), ink: 0xff3020 } }
-
-// Returns the color that's `percent` of the way to `to`, stopping at either end.
-pub fn blend(from: Rgb, to: Rgb, percent: Int) -> Rgb {
-  share = percent.clamp(0, 100)
-  [0, 8, 16].sum(shift => {
-    ((((from >> shift) & 255) * (100 - share) + ((to >> shift) & 255) * share) / 100) << shift
-  })
-}
 
 const grass = 0x3f7a3a
 const high_grass = 0x6f9350
@@ -258,25 +168,7 @@ pub fn stream(spot: Spot, running: Stream) -> Tile? {
   })
 }
 
-test blend {
-  0x000000, 0xff8040, 50  => 0x7f4020
-  0x102030, 0xffffff, -5  => 0x102030
-  0x102030, 0xffffff, 140 => 0xffffff
-}
-
 test "with fewer colors, shaded grass stays green and a pine stays in sight" {
-  expect color(blend(grass, night, each(15, 30)), :ansi256) == :numbered(22)
+  expect palettes.color(blend(grass, night, each(15, 30)), :ansi256) == :numbered(22)
   expect pine.style(:ansi16).background == :usual
-}
-
-test "with 256 colors, a mark that would be hidden stays lighter or darker, if there's room" {
-  (ink, paper, mark_color, background) = each(
-    (0x5f4020, 0x705030, 16, 58),
-    (0x705030, 0x5f4020, 101, 58),
-    (0x000000, 0x101010, 59, 16),
-    (0xffffff, 0xf0f0f0, 188, 231),
-  )
-
-  expect Tile { mark: "::", ink, paper }.style(:ansi256)
-    == Style { color: :numbered(u8(mark_color)), background: :numbered(u8(background)) }
 }
