@@ -1,39 +1,16 @@
-// How the crew has done, beside the same slope with no crew.
+// Shows how the crew has done, in the season's report and in the farewell.
 import colors { ColorSupport }
 import extra/term_ui as ui
 import extra/tui { Run, Style }
 import ./app { App }
-import ./calendar { Month }
-import ./game { Game, Tally }
+import ./game { Game }
+import ./goals { Goal, last_season }
 import ./grid { Spot }
 import ./lenses { Lens }
 import ./palettes
 import ./slope { Slope, Wear }
 import ./tiles { Tile }
 import ./wording
-
-data Outcome { tally: Tally, gullies: Size }
-
-fn last_season(game: Game) -> Outcome {
-  Outcome { tally: game.recent_tally(Month.all.size), gullies: game.slope.gully_count() }
-}
-
-// After many seasons the untended slope has no soil left to lose, so this much is always allowed.
-const soil_allowance = 50
-
-table Goal | title: Str {
-  walkers  | "Nine walkers in ten reach the top"
-  soil     | "At most a quarter as much soil is lost"
-  gullies  | "At most half as many squares are gullied"
-}
-
-fn Goal.is_met(self, tended: Outcome, untended: Outcome) -> Bool {
-  match self {
-    :walkers => tended.tally.reached_top >= 9 * tended.tally.turned_back
-    :soil => tended.tally.soil_lost <= max(untended.tally.soil_lost / 4, soil_allowance)
-    :gullies => tended.gullies * 2 <= untended.gullies
-  }
-}
 
 // The contents of the dialog at the end of a season.
 pub fn show_season(app: App) {

@@ -1,52 +1,6 @@
+import ./helpers { tend }
 import ./player { Player, escape, skip_season }
 import ./screens { shows }
-import ./routes { Survey }
-import ./slope { Structure }
-import ./storm
-import ./walkers { Kind }
-
-test "a goal is met exactly at its limit" {
-  untended = Outcome { tally: Tally { soil_lost: 400 }, gullies: 30 }
-  just = Outcome { tally: Tally { reached_top: 90, turned_back: 10, soil_lost: 100 }, gullies: 15 }
-  short = Outcome { tally: Tally { reached_top: 89, turned_back: 10, soil_lost: 101 }, gullies: 16 }
-  goal = each(Goal.all)
-  expect goal.is_met(just, untended) and not goal.is_met(short, untended)
-}
-
-test "the soil goal can still be met once the untended slope is bare rock" {
-  stripped = Outcome { tally: Tally {}, gullies: 400 }
-  lost = each(50, 51)
-  tended = Outcome { tally: Tally { soil_lost: lost }, gullies: 20 }
-  expect Goal.soil.is_met(tended, stripped) == (lost == 50)
-}
-
-fn build_if_possible(edit game: Game, spot: Spot, structure: Structure) {
-  game.work(spot, :build(structure)) catch _ {}
-}
-
-// Drains the wettest ground, mends what's worn, and puts steps where the runners go.
-fn tend(edit game: Game) {
-  for _ in 0..3 {
-    streams = storm.streams(game.slope)
-    bare = grid.spots.filter(spot => {
-      plot = game.slope.plots[spot]
-      plot.has(:trail) or (plot.work is none and plot.plants < 20)
-    })
-
-    build_if_possible(edit game, bare.max_by(spot => streams[spot].water) else break, :drain)
-  }
-
-  for spot in grid.spots {
-    if game.slope.plots[spot].work is some(work) and work.condition < 55 {
-      build_if_possible(edit game, spot, work.structure)
-    }
-  }
-
-  slope = game.slope
-  for stride in Survey(slope).cheapest_route(Kind.runner.costs, slope.trailhead, slope.viewpoint) {
-    if slope.plots[stride.to].work is none { build_if_possible(edit game, stride.to, :steps) }
-  }
-}
 
 // What the screen ought to show. This is counted afresh, without the game's tallies.
 data Figures { top: Int, back: Int, soil: Int, gullies: Int }
@@ -316,16 +270,4 @@ test "the screen and the farewell have the crew's map" {
     expect farewell(app).lines()[y + 1].replace("\x1b[0m", "") == line
     expect y == grid.row(app.cursor) or screen.lines()[y + 1].starts_with(line.trim_end())
   }
-}
-
-test "a diligent crew can meet every goal by its second season" {
-  set_time_limit(120s)
-  var app = App.new(each(1, 2))
-  for _ in 0..2 * Month.all.size {
-    tend(edit app.game)
-    app.open_trail()
-    app.finish_month()
-  }
-
-  expect Goal.all.all(goal => goal.is_met(last_season(app.game), last_season(app.untended)))
 }
