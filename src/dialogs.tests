@@ -106,7 +106,8 @@ test "Enter asks before it opens the trail with no work done, however long it's 
   expect not screen.contains(trail_question) and player.app.game == Game(1)
 
   expect player.press(skip_month).contains("May, season 1")
-  expect player.app.game.tally() == Tally { reached_top: 11, turned_back: 1, soil_lost: 17 }
+  expect player.app.game.tally_including_this_month()
+    == Tally { reached_top: 11, turned_back: 1, soil_lost: 17 }
   expect player.app.game.slope.gully_count() == 0
 }
 

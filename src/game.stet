@@ -78,7 +78,8 @@ pub fn Game.new(seed: Int, is_wild: Bool = false) -> Game {
   }
 }
 
-pub fn Game.tally(self) -> Tally {
+// Two slopes' months go at different speeds, so partway through one this isn't a fair comparison.
+pub fn Game.tally_including_this_month(self) -> Tally {
   Tally {
     reached_top: @crowd.reached_top,
     turned_back: @crowd.turned_back,
@@ -86,15 +87,13 @@ pub fn Game.tally(self) -> Tally {
   }
 }
 
-// The tally of all the months before this date.
-pub fn Game.tally_before(self, date: Date) -> Tally {
+pub fn Game.tally_of_whole_months_before(self, date: Date) -> Tally {
   require date.index <= @date.index
 
   @tallies[date.index]
 }
 
-// The tally of the last few months that have ended.
-pub fn Game.recent_tally(self, months: Size) -> Tally {
+pub fn Game.tally_of_last_whole_months(self, months: Size) -> Tally {
   require months <= @date.index
 
   @tallies[@date.index].since(@tallies[@date.index - months])
@@ -260,7 +259,9 @@ pub fn Game.advance(edit self) {
   claim @crew == old @crew or @date == (old @date).next()
 
   // A month's tally has each of its visitors once, as reaching the top or as turning back.
-  claim if @date != old @date { @recent_tally(1).walkers() == (old @forecast).visitors.size }
+  claim if @date != old @date {
+    @tally_of_last_whole_months(1).walkers() == (old @forecast).visitors.size
+  }
 
   match @phase {
     :working => @phase = :walking
@@ -297,7 +298,7 @@ fn Game.begin_next_month(edit self) {
   proved require @phase is :raining(_)
 
   @slope.age(@date.month().growth)
-  @tallies.push(@tally())
+  @tallies.push(@tally_including_this_month())
   date = @date.next()
   @date = date
   @forecast = calendar.forecast(@seed, date)

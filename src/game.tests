@@ -23,7 +23,8 @@ test "a month brings its walkers and then its storm, and gives the crew new time
 test "most of April's walkers reach the top, even where the old trail runs through a wood" {
   var game = Game(each(55, 82))
   game.finish_month()
-  expect game.tally().reached_top > game.tally().turned_back
+  expect game.tally_including_this_month().reached_top
+    > game.tally_including_this_month().turned_back
 }
 
 test "the visitors who set out are the ones who were forecast" {
@@ -69,12 +70,12 @@ test "each month's tally has all of its walkers, and the soil that's gone from t
     visitors = game.forecast.visitors.size
     soil = game.slope.ground.layers.sum(each => each.soil)
     game.finish_month()
-    tally = game.recent_tally(1)
+    tally = game.tally_of_last_whole_months(1)
     expect tally.reached_top + tally.turned_back == visitors
     expect tally.soil_lost == soil - game.slope.ground.layers.sum(each => each.soil)
   }
 
-  expect game.recent_tally(2) == game.tally()
+  expect game.tally_of_last_whole_months(2) == game.tally_including_this_month()
 }
 
 test "with no crew, April's shortcuts become gullies, and walkers move to fresh ground" {

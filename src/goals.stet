@@ -7,7 +7,10 @@ pub data Outcome { tally: Tally, gullies: Size }
 // This is for the moment when a season has just ended, since the gullies are counted as they are
 // now.
 pub fn last_season(game: Game) -> Outcome {
-  Outcome { tally: game.recent_tally(Month.all.size), gullies: game.slope.gully_count() }
+  Outcome {
+    tally: game.tally_of_last_whole_months(Month.all.size),
+    gullies: game.slope.gully_count(),
+  }
 }
 
 // After many seasons the untended slope has no soil left to lose, so this much is always allowed.

@@ -33,7 +33,7 @@ pub fn place(edit slope: Slope, spot: Spot, structure: Structure) {
 
 // Those who reached the top, those who turned back, the soil that's lost and the gullies.
 pub fn figures(game: Game) -> (Int, Int, Int, Int) {
-  tally = game.tally()
+  tally = game.tally_including_this_month()
   (tally.reached_top, tally.turned_back, tally.soil_lost, game.slope.gully_count())
 }
 

@@ -90,8 +90,8 @@ pub fn farewell(app: App) -> Text {
   }
 
   // Both go by the crew's date, since the untended slope may have finished this month already.
-  lines.push("Your crew: {wording.tally(game.tally_before(game.date))}")
-  lines.push("No crew:   {wording.tally(app.untended.tally_before(game.date))}")
+  lines.push("Your crew: {wording.tally(game.tally_of_whole_months_before(game.date))}")
+  lines.push("No crew:   {wording.tally(app.untended.tally_of_whole_months_before(game.date))}")
   if game.phase is not :working {
     lines.push("{game.date.month().title} isn't counted, since it wasn't over.")
   }

@@ -4,6 +4,7 @@ import extra/tui { Run, Style }
 import ./app { App }
 import ./controls
 import ./crew { Crew, Job, hours_per_workday }
+import ./game { Game }
 import ./lenses { LegendEntry }
 import ./tiles
 import ./walkers { Kind }
@@ -72,9 +73,12 @@ fn show_pegs(app: App) {
   ui.styled_text(runs, wraps: false)
 }
 
+fn counts_so_far(game: Game) -> List<(Text, Size)> {
+  wording.counts(game.tally_including_this_month(), game.slope.gully_count())
+}
+
 fn show_tally(app: App) {
-  tended = wording.counts(app.game.tally(), app.game.slope.gully_count())
-  untended = wording.counts(app.untended.tally(), app.untended.slope.gully_count())
+  (tended, untended) = (counts_so_far(app.game), counts_so_far(app.untended))
   dim = Style { dim: true }
   ui.row(() => {
     ui.label("Your tally", style: heading, width: :fill)

@@ -75,7 +75,7 @@ pub fn news(game: Game) -> Text {
       "The old trail has grown over. Press p to peg out a new one, or ? for help."
     :working if game.date.index == 0 =>
       "The old trail has no drains, and its bends invite shortcuts. Press ? for help."
-    :working => "Last month: {tally(game.recent_tally(1))}"
+    :working => "Last month: {tally(game.tally_of_last_whole_months(1))}"
     :walking =>
       "{game.crowd.climbing.size} on the way up, {game.crowd.descending.size} on the way down."
     :raining(_) => "The rain finds the bare ground."
