@@ -1,6 +1,6 @@
-// What each key and timer does.
+// What each key does, on the map and in the dialogs, and the timers that move the month on.
 import extra/term_ui as ui
-import extra/tui { Key }
+import extra/tui { Key, Keystroke }
 import ./app { App }
 import ./crew { Job }
 
@@ -79,6 +79,47 @@ fn handle_drawing(edit app: App) {
   if ui.is_pressed(:char('-')) { app.change_limit(-limit_step) }
   if ui.is_pressed(:char('p')) { app.peg_line() }
   if ui.is_pressed(:escape) { app.stop_drawing() }
+}
+
+// The ways out of a dialog. The screen offers each by its first key.
+//
+// A key that's held or doubled mustn't answer the dialog that it opened. So Enter neither gives up
+// a month nor closes the report that ends one, and q doesn't quit.
+pub table Choice | meaning: Str     | keys: List<Key> {
+  close_help     | "go on"          | [:enter, :escape, :char('q')]
+  close_report   | "go on"          | [:escape, :char('q')]
+  open_trail     | "open the trail" | [:char('y')]
+  back_to_work   | "back to work"   | [:char('n'), :escape, :char('q')]
+  quit           | "quit"           | [:char('y')]
+  stay           | "stay"           | [:char('n'), :escape]
+}
+
+pub fn Choice.key_name(self) -> Text {
+  match @keys[0] {
+    :enter => "Enter"
+    :escape => "Esc"
+    key => "{Keystroke { key }}"
+  }
+}
+
+// Call this inside the dialog, which takes all keys while it's open.
+pub fn handle_choices(edit app: App, choices: [Choice]) {
+  for choice in choices {
+    for i, key in choice.keys {
+      if ui.is_pressed(key, help: if i == 0 { choice.meaning } else { "" }) {
+        choose(edit app, choice)
+      }
+    }
+  }
+}
+
+fn choose(edit app: App, choice: Choice) {
+  match choice {
+    :close_help | :close_report | :back_to_work => app.dialog = none
+    :open_trail => app.open_trail()
+    :quit => ui.quit()
+    :stay => app.is_asking_to_quit = false
+  }
 }
 
 // The keys that are worth a reminder just now, and what each does.

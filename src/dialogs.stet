@@ -1,47 +1,46 @@
-// The boxes that open over the map.
+// The boxes that open over the map. Each names its choices, and `controls` has their keys.
 import extra/term_ui as ui
 import extra/tui { Run, Style }
 import ./app { App, Dialog }
-import ./controls
+import ./controls { Choice }
 import ./report
 import ./slope { Structure }
 import ./tiles
 
 pub fn show(edit app: App, dialog: Dialog) {
   match dialog {
-    :help => ui.dialog("help", "Switchbacks and Shortcuts", :fixed(76), () => {
-      show_help(app)
-      offer_to_close(edit app, "Enter")
-      if ui.is_pressed(:enter) { app.dialog = none }
-    })
-    :season_report => {
-      ui.dialog("report", "Season {app.game.date.season() - 1} is over", :fixed(62), () => {
-        report.show_season(app)
-
-        // This opens by itself, so the Enter that opened the trail mustn't close it if it's held.
-        offer_to_close(edit app, "Esc")
-      })
-    }
-    :confirm_no_work => ui.dialog("no work", "Open the trail with no work done?", () => {
-      ui.label("This month's {app.game.crew.hours_left()} hours would be lost.")
-
-      // Enter isn't an answer, so that holding it down can't spend a month.
-      if ui.is_pressed(:char('y'), help: "open the trail") { app.open_trail() }
-      if ui.is_pressed(:char('n'), help: "back to work")
-          or ui.is_pressed(:escape)
-          or ui.is_pressed(:char('q')) {
-        app.dialog = none
-      }
-
-      ui.key_help()
-    })
+    :help => show_help(edit app)
+    :season_report => show_report(edit app)
+    :confirm_no_work => ask_about_no_work(edit app)
   }
+}
+
+fn show_help(edit app: App) {
+  ui.dialog("help", "Switchbacks and Shortcuts", :fixed(76), () => {
+    show_instructions(app)
+    offer_to_close(edit app, :close_help)
+  })
+}
+
+fn show_report(edit app: App) {
+  ui.dialog("report", "Season {app.game.date.season() - 1} is over", :fixed(62), () => {
+    report.show_season(app)
+    offer_to_close(edit app, :close_report)
+  })
+}
+
+fn ask_about_no_work(edit app: App) {
+  ui.dialog("no work", "Open the trail with no work done?", () => {
+    ui.label("This month's {app.game.crew.hours_left()} hours would be lost.")
+    controls.handle_choices(edit app, [:open_trail, :back_to_work])
+    ui.key_help()
+  })
 }
 
 pub fn ask_to_quit(edit app: App) {
   ui.dialog("quit", "Leave the slope?", () => {
     ui.label("The game isn't saved.")
-    quit_or_stay(edit app)
+    controls.handle_choices(edit app, [:quit, :stay])
     ui.key_help()
   })
 }
@@ -54,20 +53,16 @@ pub fn ask_to_quit_briefly(edit app: App) {
     }
   })
 
-  quit_or_stay(edit app)
+  controls.handle_choices(edit app, [:quit, :stay])
 }
 
-fn quit_or_stay(edit app: App) {
-  // q isn't an answer, so that pressing it twice can't end the game.
-  if ui.is_pressed(:char('y'), help: "quit") { ui.quit() }
-  if ui.is_pressed(:char('n'), help: "stay") or ui.is_pressed(:escape) {
-    app.is_asking_to_quit = false
-  }
-}
-
-fn offer_to_close(edit app: App, suggested_key: Str) {
-  ui.label("Press {suggested_key} to go on.", style: Style { dim: true }, align: :right)
-  if ui.is_pressed(:escape) or ui.is_pressed(:char('q')) { app.dialog = none }
+fn offer_to_close(edit app: App, choice: Choice) {
+  ui.label(
+    "Press {choice.key_name()} to {choice.meaning}.",
+    style: Style { dim: true },
+    align: :right,
+  )
+  controls.handle_choices(edit app, [choice])
 }
 
 const story = """
@@ -100,7 +95,7 @@ const keys = """
   f             Skip to the end of the month.
   """
 
-fn show_help(app: App) {
+fn show_instructions(app: App) {
   ui.text(story)
   for (key, job) in controls.job_keys {
     :build(structure) = job else continue
