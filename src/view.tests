@@ -5,9 +5,10 @@ import ./helpers { figures }
 import ./lenses { Lens }
 import ./player { Player, escape, skip_month }
 import ./report
-import ./screens { legend, styles_of }
+import ./screens { legend, shows, styles_of }
 
 const up = "\x1b[A"
+const left = "\x1b[D"
 const home = "\x1b[H"
 const end = "\x1b[F"
 const page_up = "\x1b[5~"
@@ -17,6 +18,16 @@ test "the first screen has the trail and the view, with the cursor at the trailh
   var player = Player()
   text = player.press("")
   expect text.contains("░░") and text.contains("★") and text.contains("[] trailhead")
+}
+
+test "the first month in README.md goes as it says" {
+  var player = Player(1)
+  expect player.press("\t\t").contains("Where rain runs")
+  expect player.press("{left.repeat(3)}d7d9d").contains("23 h left")
+
+  may = player.press("\rf")
+  expect may.contains("May, season 1") and shows(may, "Soil lost 12 17")
+  expect may.contains("Last month: 11 reached the top, 1 turned back, 12 units of soil lost.")
 }
 
 test "the top line names the storm that's coming" {
