@@ -75,7 +75,8 @@ spec fn is_open_ground(slope: Slope, spot: Spot) -> Bool {
     and spot != slope.viewpoint
 }
 
-// The claims write out their own numbers, so that a slip in a constant above can't pass unnoticed.
+// The claims write out a workday's 8 hours and raking's 1, so they don't share a slip in a
+// constant.
 pub fn Crew.work(edit self, edit slope: Slope, spot: Spot, job: Job) -> ignorable Success? {
   // A job that's refused costs nothing and changes nothing.
   claim if fails { self == old self and slope == old slope }

@@ -230,8 +230,11 @@ pub fn Game.build_on_pegs(edit self) -> Size {
 
   var laid: Size = 0
   while @pegs.first() is some(peg) {
+    // Nothing changes until a square is laid, which is why a refusal changes nothing.
     invariant laid > 0 or self == old self
     invariant laid <= (old @pegs).size, @pegs == (old @pegs)[laid..]
+
+    // The slope has trail on just the pegs that have gone.
     invariant has_laid_trail(old @slope, @slope, (old @pegs)[..laid])
 
     proof only_the_first_goes(@pegs, peg)
